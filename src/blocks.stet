@@ -70,8 +70,19 @@ pub fn Plot.block(self) -> Block? {
   }
 }
 
+// A demolition takes one year.
+pub fn Plot.pass_year(edit self) {
+  self = match self {
+    :rising(block, years_left) if years_left > 1 => :rising(block, years_left - 1)
+    :rising(block, _) | :standing(block) => :standing(block)
+    :spare | :falling(_) => :spare
+  }
+}
+
 // Lists every place on the street where an apartment could be, by plot and then by door.
 pub fn all_addresses() -> List<Address> {
+  claim every address: Address { result.has(address) }
+
   var addresses = List<Address>()
   for plot in 0..plot_count {
     for floor in 0..max_floors {

@@ -1,0 +1,210 @@
+// Who lives where. Every change to a plot or an address goes through this module, which keeps the
+// rules that must always hold.
+import ./blocks { Address, Home, Plot, PlotNumber, plot_count }
+import ./designs { Design }
+import ./families { Change, Family, Shortfall }
+
+pub type Id = index of Estate.households
+pub type Plots = [Plot; plot_count]
+
+pub data Household {
+  family: Family,
+  address: Address,
+  first_address: Address,  // This is where they lived when the game began.
+  friends: List<Id> = [],
+}
+
+pub type Estate { pub readonly plots: Plots, pub readonly households: List<Household> }
+  // Every household's address is an apartment in a block that's standing.
+  claim every household in @households { has_home(@plots, household.address) }
+  // No apartment holds two households.
+  claim every i in 0..@households.size {
+    every j in 0..@households.size {
+      if i != j { @households[i].address != @households[j].address }
+    }
+  }
+
+pub type Refusal = no_home | occupied | unfit(Shortfall) | settled
+pub type Obstacle = not_spare | not_standing | lived_in(households: Size)
+
+fn has_home(plots: Plots, address: Address) -> Bool {
+  plots[address.plot] is :standing(block) and address.floor < block.floors.size
+}
+
+pub fn Estate.new(take plots: Plots, take households: List<Household>) -> Estate {
+  require every household in households { has_home(plots, household.address) }
+  require every i in 0..households.size {
+    every j in 0..households.size {
+      if i != j { households[i].address != households[j].address }
+    }
+  }
+
+  Estate { plots, households }
+}
+
+pub fn Estate.befriend(edit self, a: Id, b: Id) {
+  require a != b
+
+  @households[a].friends.push_unique(b)
+  @households[b].friends.push_unique(a)
+}
+
+pub fn Estate.ids(self) -> List<Id> {
+  var ids = List<Id>()
+  for id: Id, _ in @households { ids.push(id) }
+  ids
+}
+
+pub fn Estate.home(self, address: Address) -> Home? {
+  @plots[address.plot].home(address.floor, address.side)
+}
+
+pub fn Estate.occupant(self, address: Address) -> Id? {
+  claim (result is none) == @households.all(household => household.address != address)
+
+  Id.at(@households, try @households.find_where(household => household.address == address))
+}
+
+pub fn Estate.empty_homes(self) -> List<Address> {
+  blocks.all_addresses()
+    .filter(address => @home(address) is not none and @occupant(address) is none)
+}
+
+pub fn Estate.home_of(self, id: Id) -> Home {
+  @home(@households[id].address) else panic("every address is a home")
+}
+
+// Says what's wrong with the home that a household has now. A family can outgrow its home.
+pub fn Estate.hardship(self, id: Id) -> Shortfall? {
+  @households[id].family.shortfall(@home_of(id))
+}
+
+// Measures how near a household's friends would be if it lived at `address`.
+pub fn Estate.company(self, id: Id, address: Address) -> Int {
+  @households[id].friends.sum(
+    friend => blocks.nearness(address, @households[friend].address).points
+  )
+}
+
+// A household that has a new home which suits it has no reason to leave its friends.
+pub fn Estate.is_settled(self, id: Id) -> Bool { not @home_of(id).is_old and @hardship(id) is none }
+
+// Says why a household wouldn't move to `address`, or returns none if it would.
+pub fn Estate.refusal(self, id: Id, address: Address) -> Refusal? {
+  home = @home(address) else return :no_home
+  if @occupant(address) is not none { return :occupied }
+  if @households[id].family.shortfall(home) is some(shortfall) { return :unfit(shortfall) }
+  if @is_settled(id) and @company(id, address) < @company(id, @households[id].address) {
+    return :settled
+  }
+
+  none
+}
+
+// Lists the homes that a household would accept, beginning with its favorite, which is the one
+// nearest its friends. Between two that are as near, it prefers a new one, and then the smaller.
+pub fn Estate.choices(self, id: Id) -> List<Address> {
+  claim every address in result { @refusal(id, address) is none }
+  claim every address: Address {
+    if @refusal(id, address) is none { result.has(address) }
+  }
+
+  claim every address in result { @company(id, address) <= @company(id, result[0]) }
+
+  accepted = blocks.all_addresses().filter(address => @refusal(id, address) is none)
+  by_fit = accepted.sorted_by(address => {
+    home = @home(address) else panic("only a home is accepted")
+    (home.is_old, home.bedrooms)
+  })
+
+  by_fit.sorted_by(address => -@company(id, address))
+}
+
+// This says what a family needs from the street itself, and shares no code with `refusal`.
+spec fn meets_needs(plots: Plots, family: Family, address: Address) -> Bool {
+  :standing(block) = plots[address.plot] else return false
+  (left, right) = block.floors.get(address.floor) else return false
+  beds = 2 * if address.side is :left { left } else { right }
+  has_stairs = address.floor > 0 and not block.has_lift
+  family.people <= beds and not (family.needs_step_free and has_stairs)
+}
+
+pub fn Estate.move(edit self, id: Id, to: Address) {
+  require Int(id) < @households.size
+
+  spec mover = (old self).households[id]
+  spec is_free = (old self).households.all(household => household.address != to)
+  spec loses_friends = (old self).company(id, to) < (old self).company(id, mover.address)
+  spec is_settled = meets_needs(old @plots, mover.family, mover.address)
+    and (old @plots)[mover.address.plot] is :standing(block)
+    and not block.is_old
+
+  claim succeeds
+    == (is_free and meets_needs(@plots, mover.family, to) and not (is_settled and loses_friends))
+  claim if succeeds { @households[id] == Household { ..mover, address: to } }
+  claim if fails { identical(self, old self) }
+
+  // Nobody else moves, and nobody is lost.
+  claim @plots == old @plots and @households.size == old @households.size
+  claim every other in 0..@households.size {
+    if other != Int(id) { @households[other] == (old @households)[other] }
+  }
+
+  if @refusal(id, to) is some(reason) { fail reason }
+  @households[id].address = to
+}
+
+pub fn Estate.build(edit self, plot: PlotNumber, design: Design, name: Str) {
+  claim succeeds == ((old @plots)[plot] is :spare)
+  claim if fails { identical(self, old self) }
+  claim @households == old @households
+
+  if @plots[plot] is not :spare { fail Obstacle.not_spare }
+  @plots[plot] = :rising(design.block(name), design.years)
+}
+
+pub fn Estate.households_in(self, plot: PlotNumber) -> Size {
+  @households.count(household => household.address.plot == plot)
+}
+
+pub fn Estate.demolish(edit self, plot: PlotNumber) {
+  spec is_empty = (old @households).all(household => household.address.plot != plot)
+
+  claim succeeds == (is_empty and (old @plots)[plot] is :standing(_))
+  claim if succeeds { @plots[plot] is :falling(_) } else { identical(self, old self) }
+  claim @households == old @households
+
+  :standing(block) = @plots[plot] else fail Obstacle.not_standing
+  remaining = @households_in(plot)
+  if remaining > 0 { fail Obstacle.lived_in(remaining) }
+  @plots[plot] = :falling(copy block)
+}
+
+pub fn Estate.forecast(edit self, id: Id, change: Change) {
+  require @households[id].family.can_undergo(change)
+  claim same_addresses(@households, old @households)
+
+  @households[id].family.outlook = change
+}
+
+// The builders and the wreckers do a year's work, and every family grows older.
+pub fn Estate.pass_year(edit self) {
+  claim same_addresses(@households, old @households)
+
+  // Time alone never brings a block down.
+  claim every plot in 0..plot_count {
+    if (old @plots)[plot] is :standing(_) { @plots[plot] == (old @plots)[plot] }
+  }
+
+  for edit plot in @plots { plot.pass_year() }
+  for edit household in @households { household.family.grow_older() }
+}
+
+spec fn same_addresses(now: [Household], before: [Household]) -> Bool {
+  now.size == before.size and every i in 0..now.size { now[i].address == before[i].address }
+}
+
+// This counts a block that's being demolished, until its ground is clear.
+pub fn Estate.old_blocks_left(self) -> Size {
+  @plots.count(plot => plot.block() is some(block) and block.is_old)
+}

@@ -1,0 +1,92 @@
+import ./samples { at, id_of, small_estate }
+
+test "a move takes one home and frees another" {
+  var street = small_estate()
+  chen = id_of(street, "Chen")
+  street.move(chen, at(2, 0, :right))
+  expect street.occupant(at(2, 0, :right)) == chen
+  expect street.empty_homes()
+    == [at(0, 0, :right), at(0, 1, :right), at(2, 1, :left), at(2, 1, :right)]
+}
+
+test "a household refuses what isn't an empty home that meets its needs" {
+  var street = small_estate()
+  diaz = id_of(street, "Diaz")
+  expect street.move(diaz, each(at(1, 0, :left), at(2, 2, :left))) fails :no_home
+  expect street.move(diaz, each(at(2, 0, :left), at(0, 0, :left))) fails :occupied
+  expect street.move(diaz, at(2, 1, :left)) fails :unfit(:stairs)
+  expect street.move(id_of(street, "Khan"), at(2, 1, :right)) fails :unfit(:too_small)
+  expect street.households == small_estate().households
+}
+
+test "a household prefers the home nearest its friends" {
+  street = small_estate()
+  expect street.choices(id_of(street, "Ruiz"))[0] == at(0, 1, :right)
+}
+
+test "with no friend near, it prefers a new home, and then the smaller" {
+  street = small_estate()
+  expect street.choices(id_of(street, "Khan")) == [at(2, 0, :right), at(2, 1, :left)]
+}
+
+test "a settled household won't leave its friends, but one in an old block will" {
+  var street = small_estate()
+  street.move(id_of(street, "Diaz"), at(2, 0, :right))
+  ruiz = id_of(street, "Ruiz")
+  expect street.move(ruiz, at(2, 1, :left)) fails :settled
+  expect street.choices(ruiz) == [at(2, 1, :right)]  // This is still next door to Diaz.
+
+  var fresh = small_estate()
+  fresh.move(id_of(fresh, "Chen"), at(2, 1, :left))
+}
+
+test "a block opens only when its years of building are over" {
+  var street = small_estate()
+  design = each(Design.all)
+  street.build(1, design, "Iris")
+  for _ in 0..design.years {
+    expect street.move(id_of(street, "Diaz"), at(1, 0, :left)) fails :no_home
+    street.pass_year()
+  }
+
+  street.move(id_of(street, "Diaz"), at(1, 0, :left))
+}
+
+test "only spare ground can be built on" {
+  var street = small_estate()
+  street.build(1, :tower, "Iris")
+  expect street.build(each(0, 1, 2), :walk_up, "Juniper") fails :not_spare
+}
+
+test "demolition waits for the last household, and then takes a year" {
+  var street = small_estate()
+  street.build(1, :walk_up, "Iris")
+  street.pass_year()
+  expect street.demolish(0) fails :lived_in(3)
+  street.move(id_of(street, "Diaz"), at(1, 0, :left))
+  street.move(id_of(street, "Chen"), at(1, 0, :right))
+  expect street.demolish(0) fails :lived_in(1)
+  street.move(id_of(street, "Khan"), at(1, 1, :left))
+  street.demolish(0)
+
+  expect street.move(id_of(street, "Khan"), at(0, 1, :left)) fails :no_home
+  expect street.demolish(each(0, 3)) fails :not_standing
+  expect street.build(0, :walk_up, "Juniper") fails :not_spare
+  expect street.old_blocks_left() == 1
+  street.pass_year()
+  expect street.plots[0] is :spare and street.old_blocks_left() == 0
+}
+
+test "a family that outgrows its new home keeps it, but will leave its friends for a larger one" {
+  var street = small_estate()
+  chen = id_of(street, "Chen")
+  street.build(1, :walk_up, "Iris")
+  street.pass_year()
+  street.move(chen, at(1, 0, :right))
+  expect street.refusal(chen, at(2, 1, :left)) == :settled
+
+  street.forecast(chen, :birth)
+  street.pass_year()
+  expect street.households[chen].address == at(1, 0, :right) and street.hardship(chen) == :too_small
+  street.move(chen, at(2, 1, :left))
+}
