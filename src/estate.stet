@@ -208,3 +208,19 @@ spec fn same_addresses(now: [Household], before: [Household]) -> Bool {
 pub fn Estate.old_blocks_left(self) -> Size {
   @plots.count(plot => plot.block() is some(block) and block.is_old)
 }
+
+pub fn Estate.were_neighbors(self, a: Id, b: Id) -> Bool {
+  blocks.is_next_door(@households[a].first_address, @households[b].first_address)
+}
+
+// Lists each pair of households that lived next door when the game began, once.
+pub fn Estate.old_neighbors(self) -> List<(Id, Id)> {
+  var pairs = List<(Id, Id)>()
+  for a in @ids() {
+    for b in @ids() {
+      if a < b and @were_neighbors(a, b) { pairs.push((a, b)) }
+    }
+  }
+
+  pairs
+}
