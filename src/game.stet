@@ -1,0 +1,111 @@
+// One game: the estate, the calendar, the news and the chains of moves.
+import random { Rng }
+import ./blocks { Address, PlotNumber }
+import ./designs { Design }
+import ./estate { Estate, Id }
+import ./families { Change }
+import ./opening
+
+pub const last_year = 16
+const changes_each_year = 3
+
+// There's a name for each plot, so they're all taken only when no ground is spare.
+const new_block_names = ["Holly", "Iris", "Juniper", "Larch", "Maple", "Oak", "Rowan"]
+
+pub type News = opened(name: Text) | cleared(name: Text) | changed(Id, Change)
+
+// Each mover took the home that the one before had left. `vacancy` is the home that the last one
+// freed, until its block is demolished.
+pub data Chain { movers: List<Id>, vacancy: Address? }
+
+pub type Game {
+  pub readonly estate: Estate,
+  pub readonly year: Int = 1,
+  pub readonly is_over: Bool = false,
+  pub readonly news: List<News> = [],  // This is what happened at the turn of this year.
+  pub readonly chains: List<Chain> = [],
+  rng: Rng,
+}
+  claim 1 <= @year <= last_year
+
+pub fn Game.new(seed: u32) -> Game {
+  var rng = random.new(seed)
+  var game = Game { estate: opening.new_estate(edit rng), rng }
+  game.forecast_changes()
+  game
+}
+
+pub fn Game.move(edit self, id: Id, to: Address) {
+  from = @estate.households[id].address
+  @estate.move(id, to)
+  if edit @chains.first_where(chain => chain.vacancy == to) is some(chain) {
+    chain.movers.push(id)
+    chain.vacancy = from
+  } else {
+    @chains.push(Chain { movers: [id], vacancy: from })
+  }
+}
+
+// Returns the chain of moves that left this home empty.
+pub fn Game.chain_to(self, address: Address) -> Chain? {
+  @chains.first_where(chain => chain.vacancy == address)
+}
+
+pub fn Game.build(edit self, plot: PlotNumber, design: Design) {
+  taken = @estate.plots.filter_map(site => site.block()).map(block => block.name)
+  name = new_block_names.first_where(name => taken.all(other => other != name))
+    else fail estate.Obstacle.not_spare
+
+  @estate.build(plot, design, name)
+}
+
+pub fn Game.demolish(edit self, plot: PlotNumber) {
+  @estate.demolish(plot)
+  for edit chain in @chains {
+    if chain.vacancy?.plot == plot { chain.vacancy = none }
+  }
+}
+
+// Goes on to the next year, or ends the game if this was the last.
+pub fn Game.end_year(edit self) {
+  if @year == last_year {
+    @is_over = true
+    return
+  }
+
+  @news = coming_news(@estate)
+  @estate.pass_year()
+  @year += 1
+  if @year < last_year { @forecast_changes() }
+}
+
+// Ends the game early. Returns false if an old block is still there.
+pub fn Game.finish(edit self) -> Bool {
+  if @estate.old_blocks_left() > 0 { return false }
+  @is_over = true
+  true
+}
+
+fn coming_news(street: Estate) -> List<News> {
+  var news = List<News>()
+  for plot in street.plots {
+    if plot is :rising(block, 1) { news.push(:opened(block.name)) }
+    if plot is :falling(block) { news.push(:cleared(block.name)) }
+  }
+
+  for id: Id, household in street.households {
+    if household.family.outlook is some(change) { news.push(:changed(id, change)) }
+  }
+
+  news
+}
+
+fn Game.forecast_changes(edit self) {
+  var possible = List<(Id, Change)>()
+  for id in @estate.ids() {
+    changes = Change.all.filter(change => @estate.households[id].family.can_undergo(change))
+    if @rng.choice(changes) is some(change) { possible.push((id, change)) }
+  }
+
+  for (id, change) in @rng.sample(possible, changes_each_year) { @estate.forecast(id, change) }
+}

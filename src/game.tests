@@ -1,0 +1,55 @@
+import ./samples { at, id_of, small_estate }
+
+fn small_game() -> Game { Game { estate: small_estate(), rng: random.new(1) } }
+
+test "a move into a freed home carries its chain on" {
+  var game = small_game()
+  (chen, khan, diaz) =
+    (id_of(game.estate, "Chen"), id_of(game.estate, "Khan"), id_of(game.estate, "Diaz"))
+  game.move(chen, at(2, 1, :left))
+  game.move(diaz, at(2, 0, :right))
+  game.move(khan, at(0, 0, :right))
+  expect game.chains.map(chain => chain.movers) == [[chen, khan], [diaz]]
+  expect game.chain_to(at(0, 1, :left))?.movers == [chen, khan]
+  expect game.chain_to(at(0, 0, :right)) is none
+}
+
+test "a refused move starts no chain" {
+  var game = small_game()
+  expect game.move(id_of(game.estate, "Diaz"), at(2, 1, :left)) fails :unfit(:stairs)
+  expect game.chains.is_empty()
+}
+
+test "demolition ends the chains in a block, and the news tells of the works" {
+  var game = small_game()
+  game.build(1, :walk_up)
+  game.end_year()
+  expect game.news == [:opened("Iris")]
+
+  game.move(id_of(game.estate, "Diaz"), at(1, 0, :left))
+  game.move(id_of(game.estate, "Chen"), at(2, 1, :left))
+  game.move(id_of(game.estate, "Khan"), at(1, 1, :right))
+  game.demolish(0)
+  expect game.chains.all(chain => chain.vacancy is none)
+  expect not game.finish()
+
+  game.end_year()
+  expect game.news[0] == :cleared("Ash")
+  expect game.finish() and game.is_over
+}
+
+test "families change just as was forecast, and the funding runs out" (seed: u32) {
+  var game = Game.new(seed)
+  for _ in 1..last_year {
+    before = copy game.estate.households
+    game.end_year()
+    expect not game.is_over and game.news.size == changes_each_year
+    for index, household in game.estate.households {
+      family = before[index].family
+      expect household.family.people == family.people + (family.outlook?.growth else 0)
+    }
+  }
+
+  game.end_year()
+  expect game.is_over and game.year == last_year
+}
