@@ -1,0 +1,80 @@
+// How the rebuilding has turned out, as the header and the closing map report it.
+import ./blocks { is_next_door }
+import ./estate { Estate, Household }
+
+pub data Share { count: Int, total: Int }
+
+pub data Tally {
+  old_blocks_left: Size,
+  neighbors: Share,    // Pairs of old neighbors who are still next door.
+  friendships: Share,  // Pairs of friends who live in one block.
+  suited: Share,       // Households whose home meets their needs.
+}
+
+pub table Verdict | stars: Size | words: Str {
+  unfinished      | 0           | "The funding ran out with old blocks still standing."
+  scattered       | 1           | "The homes are new, but the neighbors are strangers."
+  mixed           | 2           | "A new estate, with some familiar faces on the stairs."
+  cramped         | 2           | "The neighbors stayed close, but too many homes don't fit."
+  together        | 3           | "New walls, and the same old knock at the door."
+}
+
+pub fn of(street: Estate) -> Tally {
+  Tally {
+    old_blocks_left: street.old_blocks_left(),
+    neighbors: neighbors(street.households),
+    friendships: friendships(street),
+    suited: Share {
+      count: street.ids().count(id => street.hardship(id) is none),
+      total: street.households.size,
+    },
+  }
+}
+
+pub fn Tally.verdict(self) -> Verdict {
+  if @old_blocks_left > 0 { return :unfinished }
+  if not @neighbors.reaches(30) { return :scattered }
+  if not @neighbors.reaches(55) { return :mixed }
+  if @suited.reaches(85) { :together } else { :cramped }
+}
+
+fn Share.reaches(self, percent: Int) -> Bool { 100 * @count >= percent * @total }
+
+spec fn count_pairs(households: [Household], is_counted: fn(Household, Household) -> Bool) -> Int {
+  range_list(0, households.size)
+    .sum(at => households[..at].count(other => is_counted(households[at], other)))
+}
+
+fn neighbors(households: [Household]) -> Share {
+  claim result.total
+    == count_pairs(households, (a, b) => is_next_door(a.first_address, b.first_address))
+  claim result.count == count_pairs(
+    households,
+    (a, b) => is_next_door(a.first_address, b.first_address) and is_next_door(a.address, b.address),
+  )
+
+  var share = Share { count: 0, total: 0 }
+  for at, household in households {
+    for other in households[..at] {
+      if is_next_door(household.first_address, other.first_address) {
+        share.total += 1
+        if is_next_door(household.address, other.address) { share.count += 1 }
+      }
+    }
+  }
+
+  share
+}
+
+fn friendships(street: Estate) -> Share {
+  var share = Share { count: 0, total: 0 }
+  for id in street.ids() {
+    household = street.households[id]
+    for friend in household.friends.filter(friend => friend < id) {
+      share.total += 1
+      if street.households[friend].address.plot == household.address.plot { share.count += 1 }
+    }
+  }
+
+  share
+}

@@ -1,0 +1,45 @@
+import ./samples { at, id_of, small_estate }
+
+test "at first every old neighbor is next door" {
+  expect of(small_estate()) == Tally {
+    old_blocks_left: 1,
+    neighbors: Share { count: 2, total: 2 },
+    friendships: Share { count: 1, total: 2 },
+    suited: Share { count: 4, total: 4 },
+  }
+}
+
+test "neighbors count again once they're reunited, but new ones never do" {
+  var street = small_estate()
+  street.move(id_of(street, "Diaz"), at(2, 0, :right))
+  expect of(street).neighbors == Share { count: 0, total: 2 }
+
+  street.build(1, :lift_house, "Iris")
+  for _ in 0..2 { street.pass_year() }
+  street.move(id_of(street, "Chen"), at(1, 1, :left))
+  street.move(id_of(street, "Khan"), at(1, 2, :left))
+  expect of(street).neighbors.count == 0
+
+  street.move(id_of(street, "Diaz"), at(1, 1, :right))
+  expect of(street).neighbors == Share { count: 1, total: 2 }
+}
+
+fn verdict_for(old_blocks_left: Size, neighbors: Int, suited: Int) -> Verdict {
+  Tally {
+    old_blocks_left,
+    neighbors: Share { count: neighbors, total: 100 },
+    friendships: Share { count: 0, total: 0 },
+    suited: Share { count: suited, total: 100 },
+  }.verdict()
+}
+
+test "keeping everyone together by building nothing earns no stars" {
+  expect verdict_for(1, 100, 100).stars == 0
+}
+
+test "the verdict goes by neighbors kept, and the best needs homes that suit" {
+  expect verdict_for(0, 29, 100) == :scattered
+  expect verdict_for(0, each(30, 54), 100) == :mixed
+  expect verdict_for(0, 55, 84) == :cramped
+  expect verdict_for(0, 55, 85) == :together
+}
