@@ -11,10 +11,10 @@ pub table Design | title: Str     | years: Int | has_lift: Bool {
 
 pub fn Design.floors(self) -> Floors {
   match self {
-    :walk_up => [(1, 2), (2, 3), (2, 1)]
+    :walk_up => [(1, 2), (2, 3), (2, 2)]
     :family_house => [(3, 3), (3, 3)]
-    :lift_house => [(3, 2), (2, 2), (2, 3)]
-    :tower => [(2, 1), (1, 2), (2, 1), (1, 2)]
+    :lift_house => [(3, 2), (2, 1), (2, 3)]
+    :tower => [(3, 2), (2, 1), (1, 2), (1, 1)]
   }
 }
 

@@ -33,9 +33,9 @@ pub fn of(street: Estate) -> Tally {
 
 pub fn Tally.verdict(self) -> Verdict {
   if @old_blocks_left > 0 { return :unfinished }
-  if not @neighbors.reaches(30) { return :scattered }
-  if not @neighbors.reaches(55) { return :mixed }
-  if @suited.reaches(85) { :together } else { :cramped }
+  if not @neighbors.reaches(40) { return :scattered }
+  if not @neighbors.reaches(70) { return :mixed }
+  if @suited.reaches(90) { :together } else { :cramped }
 }
 
 fn Share.reaches(self, percent: Int) -> Bool { 100 * @count >= percent * @total }

@@ -38,8 +38,8 @@ test "keeping everyone together by building nothing earns no stars" {
 }
 
 test "the verdict goes by neighbors kept, and the best needs homes that suit" {
-  expect verdict_for(0, 29, 100) == :scattered
-  expect verdict_for(0, each(30, 54), 100) == :mixed
-  expect verdict_for(0, 55, 84) == :cramped
-  expect verdict_for(0, 55, 85) == :together
+  expect verdict_for(0, 39, 100) == :scattered
+  expect verdict_for(0, each(40, 69), 100) == :mixed
+  expect verdict_for(0, 70, 89) == :cramped
+  expect verdict_for(0, 70, 90) == :together
 }
