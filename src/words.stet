@@ -1,0 +1,40 @@
+// How the interface puts the estate into words.
+import ./blocks { Address, Home, Nearness }
+import ./estate { Estate, Id }
+import ./families { Family, Shortfall }
+
+pub fn name(street: Estate, id: Id) -> Text { street.households[id].family.name }
+
+pub fn address(street: Estate, place: Address) -> Text {
+  block = street.plots[place.plot].block() else panic("only a home's address is shown")
+  "{block.name} {place.door()}"
+}
+
+pub fn bedrooms(count: Int) -> Text { count.with_noun("bedroom", "bedrooms") }
+
+pub fn needs(family: Family) -> Text {
+  access = if family.needs_step_free { ", no stairs" } else { "" }
+  "{family.people.with_noun("person", "people")}: {bedrooms(family.bedrooms_needed())}{access}"
+}
+
+pub fn home(place: Home) -> Text {
+  "{bedrooms(place.bedrooms)}, {if place.is_step_free { "step-free" } else { "up stairs" }}"
+}
+
+pub table shortfall(lack: Shortfall) -> Str {
+  :too_small => "too small"
+  :stairs    => "can't climb"
+}
+
+// Says how near a household's friends would be if it lived at `place`.
+pub fn friends(street: Estate, id: Id, place: Address) -> Text {
+  groups = Nearness.all.filter_map(nearness => {
+    there = street.households[id].friends.filter(
+      friend => blocks.nearness(place, street.households[friend].address) == nearness
+    )
+    if there.is_empty() { return none }
+    "{there.map(friend => name(street, friend)).join(", ")} {nearness.words}"
+  })
+
+  if groups.is_empty() { "They keep to themselves." } else { "Friends: {groups.join("; ")}." }
+}
