@@ -2,14 +2,24 @@
 import ./blocks { Address, Plot, plot_count }
 import ./estate { Id }
 import ./game { Game }
+import ./words
 
 pub type Direction = up | down | left | right
+
+pub type Mode =
+  | browsing
+  // One end of a move has been chosen, a household or a free home, and the cursor picks the other.
+  | pairing(anchor: Address)
+
+pub data Notice { text: Text, is_refusal: Bool = false }
 
 pub data App {
   seed: u32,
   game: Game,
   // On a plot where nobody can live, the cursor stands for the whole plot.
   cursor: Address,
+  mode: Mode = :browsing,
+  notice: Notice? = none,  // This lasts until the next key.
 }
 
 pub fn App.new(seed: u32) -> App {
@@ -44,3 +54,69 @@ pub fn App.step(edit self, direction: Direction) {
 fn App.keep_cursor_indoors(edit self) {
   if @plot() is :standing(block) { @cursor.floor = min(@cursor.floor, block.floors.size - 1) }
 }
+
+// Lists the places that are worth going to, best first: the free homes, or while a move is being
+// arranged, the other ends that would be accepted.
+pub fn App.candidates(self) -> List<Address> {
+  street = @game.estate
+  :pairing(anchor) = @mode else return street.empty_homes()
+  if street.occupant(anchor) is some(id) { return street.choices(id) }
+
+  // Whoever has just left a home could go back to it, but that's seldom what the player wants.
+  leaver = @game.chain_to(anchor)?.movers.last()
+  street.takers(anchor).sorted_by(id => id == leaver).map(id => street.households[id].address)
+}
+
+// `step` is 1 for the next candidate, and -1 for the one before.
+pub fn App.cycle(edit self, step: Int) {
+  places = @candidates()
+  if places.is_empty() { return @refuse("No home is free.") }
+  @cursor = match places.find(@cursor) {
+    some(at) => places[(at + step).floor_mod(places.size)]
+    none => places[0]
+  }
+}
+
+// Returns who would move where, if the anchor and the cursor were confirmed.
+pub fn App.proposal(self) -> (Id, Address)? {
+  :pairing(anchor) = @mode else return none
+  if @game.estate.occupant(anchor) is some(id) {
+    if @game.estate.home(@cursor) is none or @selected() is not none { return none }
+    return (id, @cursor)
+  }
+
+  (try @selected(), anchor)
+}
+
+pub fn App.begin_move(edit self) {
+  if @plot() is not :standing(_) { return @refuse("Nobody can live here now.") }
+  @mode = :pairing(@cursor)
+  if @candidates().first() is some(best) {
+    @cursor = best
+  } else {
+    @mode = :browsing
+    @refuse(words.no_match(@game.estate, @cursor))
+  }
+}
+
+// The cursor goes to the home that's been freed, so that the chain can go on from there.
+pub fn App.confirm_move(edit self) {
+  (id, to) = @proposal() else return @refuse("A move needs a household and a free home.")
+  from = @game.estate.households[id].address
+  @game.move(id, to) catch reason { return @refuse(words.refusal(@game.estate, id, reason)) }
+
+  street = @game.estate
+  @notice = Notice {
+    text: "{words.name(street, id)} moved to {words.address(street, to)}, which frees {words.address(street, from)}.",
+  }
+
+  @mode = :browsing
+  @cursor = from
+}
+
+pub fn App.cancel(edit self) {
+  if @mode is :pairing(anchor) { @cursor = anchor }
+  @mode = :browsing
+}
+
+fn App.refuse(edit self, text: Str) { @notice = Notice { text, is_refusal: true } }

@@ -5,9 +5,13 @@ import ./app { App }
 import ./blocks { Address, Home }
 import ./estate { Estate, Id }
 import ./palette
+import ./picture
 import ./words
 
-pub fn card(title: Str, weight: u16, children: fn()) {
+// This is how many lines fit inside a card.
+pub const lines = 5
+
+fn card(title: Str, weight: u16, children: fn()) {
   ui.panel(
     title,
     width: :weighted(weight),
@@ -19,9 +23,11 @@ pub fn card(title: Str, weight: u16, children: fn()) {
 }
 
 fn main_card(title: Str, children: fn()) { card(title, 11, children) }
+fn side_card(title: Str, children: fn()) { card(title, 9, children) }
 
 pub fn selection(state: App) {
   street = state.game.estate
+  if state.proposal() is some((id, to)) { return proposal(street, id, to) }
   if state.selected() is some(id) { return household(street, id) }
   match state.plot() {
     :standing(_) => empty_home(state, street.home(state.cursor) else panic("the cursor is indoors"))
@@ -59,5 +65,83 @@ fn outlook(street: Estate, id: Id) {
 fn empty_home(state: App, home: Home) {
   main_card("{words.address(state.game.estate, state.cursor)}, free", () => {
     ui.label(words.home(home))
+    street = state.game.estate
+    ui.label(
+      "{street.takers(state.cursor).size.with_noun("household", "households")} would take it."
+    )
+    if state.game.chain_to(state.cursor) is some(chain) {
+      names = chain.movers.map(id => words.name(street, id))
+      ui.text("Chain of {names.size}: {names.join(" ← ")} ← ?", style: palette.machine)
+    }
   })
+}
+
+fn proposal(street: Estate, id: Id, to: Address) {
+  resident = street.households[id]
+  main_card(
+    "{resident.family.name}: {words.address(street, resident.address)} → {words.address(street, to)}",
+    () => {
+      ui.label(words.needs(resident.family))
+      if street.refusal(id, to) is some(reason) {
+        ui.label(words.refusal(street, id, reason), style: palette.trouble)
+      } else if street.choices(id)[0] == to {
+        ui.label("Yes, it's their favorite free home.", style: palette.good)
+      } else {
+        ui.label("Yes, though they'd prefer {words.address(street, street.choices(id)[0])}.")
+      }
+
+      outlook(street, id)
+      ui.text(words.friends(street, id, to))
+    },
+  )
+}
+
+// Shows the page of candidates that has the cursor on it.
+pub fn candidates(state: App, anchor: Address) {
+  street = state.game.estate
+  places = state.candidates()
+  mover = street.occupant(anchor)
+  title = if mover is some(id) {
+    "Homes for {words.name(street, id)}"
+  } else {
+    "Takers for {words.address(street, anchor)}"
+  }
+
+  first = (places.find(state.cursor) else 0) / lines * lines
+  side_card("{title} ({places.size})", () => {
+    for place in places[first..].first_items(lines) {
+      id = mover else street.occupant(place) else panic("a taker lives there")
+      candidate(
+        street,
+        id,
+        if mover is none { anchor } else { place },
+        place,
+        is_selected: place == state.cursor,
+      )
+    }
+  })
+}
+
+fn candidate(street: Estate, id: Id, to: Address, shown: Address, is_selected: Bool) {
+  home = street.home(to) else panic("only a home is accepted")
+  rooms = picture.rooms_in_use(street.households[id].family, home)
+  company = street.company(id, to)
+  neighbors = street.old_neighbors_near(id, to).size
+  ui.styled_text(
+    [
+      Run {
+        text: "{words.name(street, id).pad_end(5)}{words.address(street, shown).pad_end(10)}{rooms.pad_end(4)}",
+        style: tui.Style { reverse: is_selected },
+      },
+      Run {
+        text: "  ♥ {company}".pad_end(6),
+        style: if company > 0 { palette.friend } else { palette.muted },
+      },
+      Run {
+        text: "  ● {neighbors}",
+        style: if neighbors > 0 { palette.neighbor } else { palette.muted },
+      },
+    ],
+    wraps: false,
+  )
 }

@@ -120,6 +120,21 @@ pub fn Estate.choices(self, id: Id) -> List<Address> {
   by_fit.sorted_by(address => -@company(id, address))
 }
 
+// Lists the households that would accept a home, beginning with those who'd have the most friends
+// near it, and then the most old neighbors. After that, it goes by need and by the closest fit.
+pub fn Estate.takers(self, address: Address) -> List<Id> {
+  @ids()
+    .filter(id => @refusal(id, address) is none)
+    .sorted_by(
+      id => (
+        -@company(id, address),
+        -@old_neighbors_near(id, address).size,
+        @hardship(id) is none,
+        -@households[id].family.bedrooms_needed(),
+      )
+    )
+}
+
 // This says what a family needs from the street itself, and shares no code with `refusal`.
 spec fn meets_needs(plots: Plots, family: Family, address: Address) -> Bool {
   :standing(block) = plots[address.plot] else return false
@@ -223,4 +238,11 @@ pub fn Estate.old_neighbors(self) -> List<(Id, Id)> {
   }
 
   pairs
+}
+
+// Lists the old neighbors who'd be next door if a household lived at `address`.
+pub fn Estate.old_neighbors_near(self, id: Id, address: Address) -> List<Id> {
+  @ids().filter(
+    other => @were_neighbors(id, other) and blocks.is_next_door(address, @households[other].address)
+  )
 }

@@ -90,3 +90,9 @@ test "a family that outgrows its new home keeps it, but will leave its friends f
   expect street.households[chen].address == at(1, 0, :right) and street.hardship(chen) == :too_small
   street.move(chen, at(2, 1, :left))
 }
+
+test "a home is offered first to whoever has friends near it" {
+  street = small_estate()
+  names = street.takers(at(2, 0, :right)).map(id => street.households[id].family.name)
+  expect names == ["Diaz", "Chen", "Khan", "Ruiz"]
+}

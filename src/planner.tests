@@ -95,10 +95,7 @@ fn pick_home(current: Game, id: Id, avoided: PlotNumber, edit rng: Rng) -> Addre
   var choices = street.choices(id).filter(address => address.plot != avoided)
   rng.shuffle(edit choices)
   choices.max_by(address => {
-    neighbors = street.ids().count(
-      other => street.were_neighbors(id, other)
-        and blocks.is_next_door(address, street.households[other].address)
-    )
+    neighbors = street.old_neighbors_near(id, address).size
     (street.home(address)?.is_old == false, neighbors)
   })
 }

@@ -4,6 +4,7 @@ import extra/tui { Key, Run }
 import ./app { App, Direction }
 import ./blocks { Address }
 import ./cards
+import ./estate { Estate, Id }
 import ./game
 import ./palette
 import ./picture { Emphasis }
@@ -11,7 +12,6 @@ import ./tally
 
 const min_columns = 80
 const min_rows = 24
-const card_rows = 7
 
 // On a tall screen the street gets this much more sky, and the rest is left blank.
 const extra_sky = 4
@@ -33,20 +33,42 @@ pub fn show(edit state: App) {
 
 fn play(edit state: App, street_rows: Size) {
   header(state)
-  ui.canvas(height: :fixed(street_rows), (edit frame) => {
+  street_view(state, street_rows)
+  ui.row(height: :fixed(cards.lines + 2), () => {
+    cards.selection(state)
+    if state.mode is :pairing(anchor) { cards.candidates(state, anchor) }
+  })
+
+  notice(state)
+  ui.key_help()
+
+  ui.intercept_keys(_ => {
+    state.notice = none
+    false
+  })
+
+  cursor_keys(edit state)
+  match state.mode {
+    :browsing => browsing_keys(edit state)
+    :pairing(_) => pairing_keys(edit state)
+  }
+}
+
+fn street_view(state: App, rows: Size) {
+  candidates = state.candidates()
+  ui.canvas(height: :fixed(rows), (edit frame) => {
     picture.draw(
       edit frame,
       state.game.estate,
       state.cursor.plot,
-      address => emphasis(state, address),
+      address => emphasis(state, candidates, address),
     )
   })
+}
 
-  ui.row(height: :fixed(card_rows), () => cards.selection(state))
-  ui.key_help()
-
-  cursor_keys(edit state)
-  if ui.is_pressed(:char('q'), help: "quit") { ui.quit() }
+fn notice(state: App) {
+  shown = state.notice else return ui.label("")
+  ui.label(shown.text, style: if shown.is_refusal { palette.trouble } else { palette.good })
 }
 
 fn header(state: App) {
@@ -70,11 +92,20 @@ fn header(state: App) {
   )
 }
 
-// Picks out the cursor, and the friends and old neighbors of the household that it's on.
-fn emphasis(state: App, address: Address) -> Emphasis {
+// Picks out the cursor, and the friends and old neighbors of the household that it's about. While a
+// move is being arranged, whatever would be refused fades.
+fn emphasis(state: App, candidates: [Address], address: Address) -> Emphasis {
   if address == state.cursor { return :cursor }
+  :pairing(anchor) = state.mode else return tie(state.game.estate, state.selected(), address)
+  if address == anchor { return :chosen }
+
   street = state.game.estate
-  subject = state.selected() else return :plain
+  found = tie(street, street.occupant(anchor) else state.selected(), address)
+  if found is :plain and not candidates.has(address) { :faded } else { found }
+}
+
+fn tie(street: Estate, household: Id?, address: Address) -> Emphasis {
+  subject = household else return :plain
   other = street.occupant(address) else return :plain
   if street.households[subject].friends.has(other) { return :friend }
   if street.were_neighbors(subject, other) { :neighbor } else { :plain }
@@ -90,4 +121,21 @@ fn cursor_keys(edit state: App) {
   for (arrow, letter, direction) in keys {
     if ui.is_pressed(arrow) or ui.is_pressed(:char(letter)) { state.step(direction) }
   }
+}
+
+fn browsing_keys(edit state: App) {
+  if ui.is_pressed(:enter, help: "move") { state.begin_move() }
+  cycle_keys(edit state, help: "free homes")
+  if ui.is_pressed(:char('q'), help: "quit") { ui.quit() }
+}
+
+fn pairing_keys(edit state: App) {
+  if ui.is_pressed(:enter, help: "move in") { state.confirm_move() }
+  cycle_keys(edit state, help: "next on the list")
+  if ui.is_pressed(:escape, help: "cancel") { state.cancel() }
+}
+
+fn cycle_keys(edit state: App, help: Str) {
+  if ui.is_pressed(:tab, help: help) { state.cycle(1) }
+  if ui.is_pressed(:tab, mods: :shift) { state.cycle(-1) }
 }

@@ -29,3 +29,36 @@ test "a household's card gives its needs, its home and its friends" {
 test "a small screen says what it needs" {
   expect frame_after("", each((79, 24), (80, 23))).text().contains("80 by 24")
 }
+
+test "a free home lists its takers, and a move leaves the cursor on the home that it frees" {
+  offered = screen_after("\t\t\r")
+  expect offered.contains("Boyd: Elder 4 → Elder 1") and offered.contains("Takers for Elder 1 (30)")
+
+  moved = screen_after("\t\t\r\r")
+  expect moved.contains("Boyd moved to Elder 1, which frees Elder 4.")
+  expect moved.contains("Elder 4, free") and moved.contains("Old neighbors next door 37/38")
+}
+
+test "Enter carries a chain on with somebody else" {
+  screen = screen_after("\t\t\r\r\r\r")
+  expect screen.contains("Chain of 2: Boyd ← ") and not screen.contains("Boyd ← Boyd")
+}
+
+test "a household starts at its favorite home, and says so of another" {
+  expect screen_after("lllk\r").contains("Yes, it's their favorite free home.")
+  expect screen_after("lllk\r\t").contains("Yes, though they'd prefer Cedar 5.")
+  expect screen_after("lllk\r\t\x1b[Z") == screen_after("lllk\r")
+}
+
+test "a refusal gives its reason and moves nobody" {
+  screen = screen_after("\t\rl\r")
+  expect screen.count("Zulu needs 2 bedrooms.") == 2 and screen.contains("╎free╎Gray╎")
+  expect screen_after("\t\rh\r").contains("Ward can't climb the stairs.")
+  expect screen_after("lk\r").contains("No free home suits Tran (6 people: 3 bedrooms).")
+  expect screen_after("\r").contains("Nobody can live here now.")
+}
+
+test "Escape puts the cursor back, and the next key clears a notice" {
+  expect screen_after("\t\r\t\x1b") == screen_after("\t")
+  expect screen_after("\rlh") == screen_after("")
+}

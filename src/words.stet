@@ -1,6 +1,6 @@
 // How the interface puts the estate into words.
 import ./blocks { Address, Home, Nearness }
-import ./estate { Estate, Id }
+import ./estate { Estate, Id, Refusal }
 import ./families { Family, Shortfall }
 
 pub fn name(street: Estate, id: Id) -> Text { street.households[id].family.name }
@@ -37,4 +37,26 @@ pub fn friends(street: Estate, id: Id, place: Address) -> Text {
   })
 
   if groups.is_empty() { "They keep to themselves." } else { "Friends: {groups.join("; ")}." }
+}
+
+pub fn refusal(street: Estate, id: Id, reason: Refusal) -> Text {
+  family = street.households[id].family
+  match reason {
+    :no_home => "Nobody can live there now."
+    :occupied => "That home is taken."
+    :unfit(:too_small) => "{family.name} needs {bedrooms(family.bedrooms_needed())}."
+    :unfit(:stairs) => "{family.name} can't climb the stairs."
+    :settled => "{family.name} won't move away from friends."
+  }
+}
+
+// Says why no move can begin from this home.
+pub fn no_match(street: Estate, place: Address) -> Text {
+  id = street.occupant(place) else return "Nobody would take this home."
+  family = street.households[id].family
+  if street.empty_homes().any(free => street.refusal(id, free) == :settled) {
+    return "{family.name} is settled, and every free home that fits is farther from friends."
+  }
+
+  "No free home suits {family.name} ({needs(family)}). Free one by a chain."
 }
