@@ -1,5 +1,6 @@
 // The state of the interface, and what the player can do to it. It knows nothing of keys or cells.
 import ./blocks { Address, Plot, plot_count }
+import ./designs { Design }
 import ./estate { Id }
 import ./game { Game }
 import ./words
@@ -10,6 +11,7 @@ pub type Mode =
   | browsing
   // One end of a move has been chosen, a household or a free home, and the cursor picks the other.
   | pairing(anchor: Address)
+  | choosing_design
 
 pub data Notice { text: Text, is_refusal: Bool = false }
 
@@ -19,7 +21,8 @@ pub data App {
   // On a plot where nobody can live, the cursor stands for the whole plot.
   cursor: Address,
   mode: Mode = :browsing,
-  notice: Notice? = none,  // This lasts until the next key.
+  notice: Notice? = none,            // This lasts until the next key.
+  past: List<(Game, Address)> = [],  // The game and the cursor before each action.
 }
 
 pub fn App.new(seed: u32) -> App {
@@ -60,7 +63,11 @@ fn App.keep_cursor_indoors(edit self) {
 pub fn App.candidates(self) -> List<Address> {
   street = @game.estate
   :pairing(anchor) = @mode else return street.empty_homes()
-  if street.occupant(anchor) is some(id) { return street.choices(id) }
+  if street.occupant(anchor) is some(id) {
+    // A move within an old block gets it no nearer to being empty, so those homes come last.
+    is_in_old_block = street.home_of(id).is_old
+    return street.choices(id).sorted_by(place => is_in_old_block and place.plot == anchor.plot)
+  }
 
   // Whoever has just left a home could go back to it, but that's seldom what the player wants.
   leaver = @game.chain_to(anchor)?.movers.last()
@@ -103,13 +110,11 @@ pub fn App.begin_move(edit self) {
 pub fn App.confirm_move(edit self) {
   (id, to) = @proposal() else return @refuse("A move needs a household and a free home.")
   from = @game.estate.households[id].address
-  @game.move(id, to) catch reason { return @refuse(words.refusal(@game.estate, id, reason)) }
+  var next = copy @game
+  next.move(id, to) catch reason { return @refuse(words.refusal(@game.estate, id, reason)) }
+  @go_on_to(next)
 
-  street = @game.estate
-  @notice = Notice {
-    text: "{words.name(street, id)} moved to {words.address(street, to)}, which frees {words.address(street, from)}.",
-  }
-
+  @notice = Notice { text: words.move(@game.estate, id, from) }
   @mode = :browsing
   @cursor = from
 }
@@ -118,5 +123,43 @@ pub fn App.cancel(edit self) {
   if @mode is :pairing(anchor) { @cursor = anchor }
   @mode = :browsing
 }
+
+// If the cursor isn't on spare ground, it goes to some.
+pub fn App.begin_building(edit self) {
+  if @plot() is not :spare {
+    @cursor.plot = @game.estate.plots.find_where(plot => plot is :spare)
+      else return @refuse("No ground is spare. Empty a block and demolish it first.")
+  }
+
+  @mode = :choosing_design
+}
+
+pub fn App.build(edit self, design: Design) {
+  @mode = :browsing
+  var next = copy @game
+  next.build(@cursor.plot, design) catch obstacle { return @refuse(words.obstacle(obstacle)) }
+  @go_on_to(next)
+}
+
+pub fn App.demolish(edit self) {
+  var next = copy @game
+  next.demolish(@cursor.plot) catch obstacle { return @refuse(words.obstacle(obstacle)) }
+  @go_on_to(next)
+}
+
+pub fn App.end_year(edit self) {
+  var next = copy @game
+  next.end_year()
+  @go_on_to(next)
+  @keep_cursor_indoors()
+}
+
+pub fn App.undo(edit self) {
+  (earlier, cursor) = @past.pop() else return @refuse("There's nothing to undo.")
+  @game = earlier
+  @cursor = cursor
+}
+
+fn App.go_on_to(edit self, take next: Game) { @past.push((replace(edit @game, next), @cursor)) }
 
 fn App.refuse(edit self, text: Str) { @notice = Notice { text, is_refusal: true } }

@@ -4,6 +4,7 @@ import extra/tui { Run }
 import ./app { App }
 import ./blocks { Address, Home }
 import ./estate { Estate, Id }
+import ./game { Game }
 import ./palette
 import ./picture
 import ./words
@@ -144,4 +145,30 @@ fn candidate(street: Estate, id: Id, to: Address, shown: Address, is_selected: B
     ],
     wraps: false,
   )
+}
+
+// The works are on the street for all to see, so the families come first.
+pub fn news(current: Game) {
+  street = current.estate
+  side_card("Year {current.year}", () => {
+    var works = List<Text>()
+    for item in current.news {
+      match item {
+        :opened(name) => works.push("{name} opened")
+        :cleared(name) => works.push("{name} is gone")
+        :changed(id, change) => {
+          style = if street.hardship(id) is none { palette.plain } else { palette.trouble }
+          ui.label("{words.name(street, id)}: {change.report}", style: style)
+        }
+      }
+    }
+
+    coming = street.households.filter_map(resident => {
+      change = try resident.family.outlook
+      "{resident.family.name} {change.mark}"
+    })
+
+    if not coming.is_empty() { ui.label("Soon: {coming.join(" ")}", style: palette.machine) }
+    if not works.is_empty() { ui.label(works.join(", "), style: palette.good) }
+  })
 }

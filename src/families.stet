@@ -14,13 +14,13 @@ pub data Family {
   outlook: Change? = none,
 }
 
-pub table Change | growth: Int | forecast: Str                 | report: Str {
-  birth          | 1           | "a baby is due"               | "had a baby"
-  partner        | 1           | "a partner is moving in"      | "a partner moved in"
-  grandparent    | 1           | "a frail parent is moving in" | "a parent moved in"
-  leaving        | -1          | "a child is leaving home"     | "a child left home"
-  death          | -1          | "one of them is gravely ill"  | "lost a loved one"
-  frailty        | 0           | "the stairs will be too much" | "can't climb stairs"
+pub table Change | growth: Int | mark: Str | forecast: Str                 | report: Str {
+  birth          | 1           | "+1"      | "a baby is due"               | "had a baby"
+  partner        | 1           | "+1"      | "a partner is moving in"      | "a partner moved in"
+  grandparent    | 1           | "+1▼"     | "a frail parent is moving in" | "a parent moved in"
+  leaving        | -1          | "-1"      | "a child is leaving home"     | "a child left home"
+  death          | -1          | "-1"      | "one of them is gravely ill"  | "lost a loved one"
+  frailty        | 0           | "▼"       | "the stairs will be too much" | "can't climb stairs"
 }
 
 pub type Shortfall = too_small | stairs

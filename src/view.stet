@@ -4,11 +4,13 @@ import extra/tui { Key, Run }
 import ./app { App, Direction }
 import ./blocks { Address }
 import ./cards
+import ./dialogs
 import ./estate { Estate, Id }
 import ./game
 import ./palette
 import ./picture { Emphasis }
 import ./tally
+import ./words
 
 const min_columns = 80
 const min_rows = 24
@@ -36,7 +38,11 @@ fn play(edit state: App, street_rows: Size) {
   street_view(state, street_rows)
   ui.row(height: :fixed(cards.lines + 2), () => {
     cards.selection(state)
-    if state.mode is :pairing(anchor) { cards.candidates(state, anchor) }
+    if state.mode is :pairing(anchor) {
+      cards.candidates(state, anchor)
+    } else {
+      cards.news(state.game)
+    }
   })
 
   notice(state)
@@ -51,6 +57,7 @@ fn play(edit state: App, street_rows: Size) {
   match state.mode {
     :browsing => browsing_keys(edit state)
     :pairing(_) => pairing_keys(edit state)
+    :choosing_design => dialogs.choose_design(edit state)
   }
 }
 
@@ -67,8 +74,13 @@ fn street_view(state: App, rows: Size) {
 }
 
 fn notice(state: App) {
-  shown = state.notice else return ui.label("")
+  shown = state.notice else return ui.label(advice(state))
   ui.label(shown.text, style: if shown.is_refusal { palette.trouble } else { palette.good })
+}
+
+fn advice(state: App) -> Text {
+  if state.mode is not :pairing(_) { return words.advice(state.game) }
+  "Pick with Tab or arrows. ♥ is how near friends are, ● counts old neighbors."
 }
 
 fn header(state: App) {
@@ -125,7 +137,11 @@ fn cursor_keys(edit state: App) {
 
 fn browsing_keys(edit state: App) {
   if ui.is_pressed(:enter, help: "move") { state.begin_move() }
-  cycle_keys(edit state, help: "free homes")
+  cycle_keys(edit state, help: "free")
+  if ui.is_pressed(:char('b'), help: "build") { state.begin_building() }
+  if ui.is_pressed(:char('d'), help: "demolish") { state.demolish() }
+  if ui.is_pressed(:char('n'), help: "next year") { state.end_year() }
+  if ui.is_pressed(:char('u'), help: "undo") { state.undo() }
   if ui.is_pressed(:char('q'), help: "quit") { ui.quit() }
 }
 

@@ -62,3 +62,36 @@ test "Escape puts the cursor back, and the next key clears a notice" {
   expect screen_after("\t\r\t\x1b") == screen_after("\t")
   expect screen_after("\rlh") == screen_after("")
 }
+
+// These keys build a lift house, and move all of Gorse into it.
+const gorse_emptied = "b3nnllk\r\rj\r\rl\r\rk\r\rk\r\rh\r\r"
+
+test "b offers the designs from anywhere, beside what each old block needs" {
+  screen = screen_after("hhhb")
+  expect screen.contains("1 Walk-up        2 Family house   3 Lift house     4 Tower")
+  expect screen.contains("Gorse  ■■■   ■■    ■■    ■■    ■▼    ■ ")
+  expect screen_after("hhhb\x1b") == screen_after("")
+  expect screen_after("b1b").contains("No ground is spare.")
+}
+
+test "a block opens as the years pass, and the news tells how families have changed" {
+  expect screen_after("b4").contains("Its 8 homes open in 2 years.")
+  screen = screen_after("b4nn")
+  expect screen.contains("Holly opened") and screen.contains("Holly 1, free")
+  expect screen.contains("Abdi: a parent moved in") and screen.contains("Ill-housed 1")
+  expect screen.contains("Soon: Webb +1 Nash +1▼ Boyd +1")
+}
+
+test "the wrecking ball waits until a block is empty" {
+  expect screen_after("ld").contains("The wrecking ball waits: 6 households still live here.")
+  expect screen_after("d").contains("There's no block standing here to demolish.")
+  expect screen_after(gorse_emptied).contains("Gorse is empty.")
+  expect screen_after(gorse_emptied + "d").contains("Gorse, coming down")
+  expect screen_after(gorse_emptied + "dn").contains("Old blocks 5")
+}
+
+test "u takes back one action at a time, and the same future follows" {
+  expect screen_after("b4nnuuu") == screen_after("")
+  expect screen_after("b4nnun") == screen_after("b4nn")
+  expect screen_after("ldu").contains("There's nothing to undo.")
+}

@@ -1,7 +1,8 @@
 // How the interface puts the estate into words.
 import ./blocks { Address, Home, Nearness }
-import ./estate { Estate, Id, Refusal }
+import ./estate { Estate, Id, Obstacle, Refusal }
 import ./families { Family, Shortfall }
+import ./game { Game }
 
 pub fn name(street: Estate, id: Id) -> Text { street.households[id].family.name }
 
@@ -39,6 +40,18 @@ pub fn friends(street: Estate, id: Id, place: Address) -> Text {
   if groups.is_empty() { "They keep to themselves." } else { "Friends: {groups.join("; ")}." }
 }
 
+// Reports a move that has been made.
+pub fn move(street: Estate, id: Id, from: Address) -> Text {
+  moved = "{name(street, id)} moved to {address(street, street.households[id].address)}"
+  if street.plots[from.plot] is :standing(block)
+      and block.is_old
+      and street.households_in(from.plot) == 0 {
+    return "{moved}. {block.name} is empty. Press d for the wrecking ball."
+  }
+
+  "{moved}, which frees {address(street, from)}."
+}
+
 pub fn refusal(street: Estate, id: Id, reason: Refusal) -> Text {
   family = street.households[id].family
   match reason {
@@ -59,4 +72,37 @@ pub fn no_match(street: Estate, place: Address) -> Text {
   }
 
   "No free home suits {family.name} ({needs(family)}). Free one by a chain."
+}
+
+pub fn obstacle(reason: Obstacle) -> Text {
+  match reason {
+    :not_spare => "That ground isn't spare."
+    :not_standing => "There's no block standing here to demolish."
+    :lived_in(count) => "The wrecking ball waits: {count.with_noun("household still lives", "households still live")} here."
+  }
+}
+
+// Suggests what to do next.
+pub fn advice(current: Game) -> Text {
+  street = current.estate
+  for number, plot in street.plots {
+    if plot is :standing(block) and block.is_old and street.households_in(number) == 0 {
+      return "{block.name} is empty. Go to it, and press d for the wrecking ball."
+    }
+  }
+
+  if street.old_blocks_left() == 0 {
+    return "The old blocks are gone. Make any last changes, and press f to finish."
+  }
+
+  if current.year == game.last_year { return "This is the last year. Press n for the closing map." }
+  if street.plots.any(plot => plot is :spare) {
+    return "There's spare ground. Press b to build on it."
+  }
+
+  if street.plots.any(plot => plot is :rising(_, _) | :falling(_)) {
+    return "Work is under way. Press n for next year."
+  }
+
+  "Empty an old block. Press Enter on a household, or on a free home."
 }
