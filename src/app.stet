@@ -23,6 +23,7 @@ pub data App {
   mode: Mode = :browsing,
   notice: Notice? = none,            // This lasts until the next key.
   past: List<(Game, Address)> = [],  // The game and the cursor before each action.
+  shows_opening: Bool = false,       // The closing map can flip back to the first year.
 }
 
 pub fn App.new(seed: u32) -> App {
@@ -154,9 +155,19 @@ pub fn App.end_year(edit self) {
   @keep_cursor_indoors()
 }
 
+pub fn App.finish(edit self) {
+  var next = copy @game
+  if not next.finish() {
+    return @refuse("The work isn't finished while an old block is there.")
+  }
+
+  @go_on_to(next)
+}
+
 pub fn App.undo(edit self) {
   (earlier, cursor) = @past.pop() else return @refuse("There's nothing to undo.")
   @game = earlier
+  @shows_opening = false
   @cursor = cursor
 }
 

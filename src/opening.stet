@@ -5,6 +5,7 @@ import ./estate { Estate, Household, Plots }
 import ./families { Family, People }
 
 const old_block_names = ["Ash", "Birch", "Cedar", "Elder", "Fir", "Gorse"]
+pub const old_block_count = old_block_names.size
 const old_block_bedrooms: List<Bedrooms> = [1, 1, 2, 2, 2, 3]
 const empty_at_first = 2
 const distant_friendships = 4

@@ -4,6 +4,7 @@ import extra/tui { Key, Run }
 import ./app { App, Direction }
 import ./blocks { Address }
 import ./cards
+import ./closing
 import ./dialogs
 import ./estate { Estate, Id }
 import ./game
@@ -28,7 +29,12 @@ pub fn show(edit state: App) {
       )
       if ui.is_pressed(:char('q')) { ui.quit() }
     } else {
-      play(edit state, street_rows: picture.min_rows + min(rows - min_rows, extra_sky))
+      street_rows = picture.min_rows + min(rows - min_rows, extra_sky)
+      if state.game.is_over {
+        closing.show(edit state, street_rows)
+      } else {
+        play(edit state, street_rows)
+      }
     }
   })
 }
@@ -141,6 +147,7 @@ fn browsing_keys(edit state: App) {
   if ui.is_pressed(:char('b'), help: "build") { state.begin_building() }
   if ui.is_pressed(:char('d'), help: "demolish") { state.demolish() }
   if ui.is_pressed(:char('n'), help: "next year") { state.end_year() }
+  if ui.is_pressed(:char('f')) { state.finish() }
   if ui.is_pressed(:char('u'), help: "undo") { state.undo() }
   if ui.is_pressed(:char('q'), help: "quit") { ui.quit() }
 }

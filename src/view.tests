@@ -1,7 +1,8 @@
 // A Session runs the view with no terminal. These tests play estate 8.
+import ./planner
 
-fn frame_after(keys: Str, size: (Int, Int) = (80, 24)) -> tui.Frame {
-  var state = App.new(8), session = ui.Session.new(size)
+fn frame_after(keys: Str, size: (Int, Int) = (80, 24), take state: App = App.new(8)) -> tui.Frame {
+  var session = ui.Session.new(size)
   session.send_keys(keys, uses_alt: false)
   session.render((edit provider) => with ui.View = edit provider { show(edit state) })
 }
@@ -94,4 +95,37 @@ test "u takes back one action at a time, and the same future follows" {
   expect screen_after("b4nnuuu") == screen_after("")
   expect screen_after("b4nnun") == screen_after("b4nn")
   expect screen_after("ldu").contains("There's nothing to undo.")
+}
+
+test "when the funding runs out, the closing map gives the count" {
+  expect screen_after("n".repeat(15)).contains("This is the last year.")
+  screen = screen_after(gorse_emptied + "d" + "n".repeat(14))
+  expect screen.contains("Estate 8: the closing map, in year 16")
+  expect screen.contains("☆☆☆ The funding ran out")
+    and screen.contains("1 of 6 old blocks are gone")
+  expect screen.contains("6 moves in 6 chains.")
+}
+
+test "the count on the closing map is the number of ties that it draws" {
+  won = planner.winning_game(8, 200) else panic("estate 8 can be won")
+  lines =
+    frame_after("", state: App { ..App.new(8), game: won }).text().lines().map(line => "{line}")
+  map = lines[1..=picture.min_rows].join("")
+  expect lines[16].contains(
+    " {map.count("●") + map.count("♥")} of 38 pairs of old neighbors still live next door"
+  )
+  expect lines[19].contains("6 of 6 old blocks are gone")
+}
+
+test "f finishes only once the old blocks are gone" {
+  expect screen_after("f").contains("The work isn't finished")
+}
+
+test "from the closing map you can look back, undo, retry or go on" {
+  ended = gorse_emptied + "d" + "n".repeat(14)
+  expect not screen_after(ended).contains("Gorse") and screen_after(ended + "\t").contains("Gorse")
+  expect screen_after(ended + "u").contains("Year 16 of 16")
+  expect screen_after(ended + "r") == screen_after("")
+  expect screen_after(ended + "e") == frame_after("", state: App.new(9)).text()
+  expect screen_after(ended + "nbd\r") == screen_after(ended)
 }
