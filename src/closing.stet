@@ -22,7 +22,7 @@ pub fn show(edit state: App, street_rows: Size) {
   ui.label("Estate {state.seed}: {title}", style: palette.strong, align: :center)
   ui.canvas(
     height: :fixed(street_rows),
-    (edit frame) => picture.draw(edit frame, shown.estate, none, _ => :plain),
+    (edit frame) => picture.draw(edit frame, shown.estate, none, 0, _ => :plain),
   )
   report(state.game)
   ui.styled_text(

@@ -219,6 +219,8 @@ spec fn same_addresses(now: [Household], before: [Household]) -> Bool {
   now.size == before.size and every i in 0..now.size { now[i].address == before[i].address }
 }
 
+pub fn Estate.has_works(self) -> Bool { @plots.any(plot => plot is :rising(_, _) | :falling(_)) }
+
 // This counts a block that's being demolished, until its ground is clear.
 pub fn Estate.old_blocks_left(self) -> Size {
   @plots.count(plot => plot.block() is some(block) and block.is_old)

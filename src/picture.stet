@@ -4,6 +4,7 @@ import ./blocks { Address, Block, Home, Plot, PlotNumber, Side, max_floors, plot
 import ./estate { Estate }
 import ./families { Family }
 import ./palette
+import ./scenery { Layer }
 
 // A floor has a row for names, a row for bedrooms and a ceiling.
 const rows_per_floor = 3
@@ -34,12 +35,14 @@ pub fn draw(
   edit frame: Frame,
   street: Estate,
   cursor: PlotNumber?,
+  beat: Size,
   emphasis: fn(Address) -> Emphasis,
 ) {
   frame.put(0, frame.rows - 2, "▂".repeat(frame.columns), palette.grass)
   for number, plot in street.plots {
     site = Site.of(frame, number)
     if plot is :standing(block) { draw_walls(edit frame, site, block) }
+    for layer in scenery.layers(plot, beat) { draw_layer(edit frame, site, layer) }
     draw_sign(edit frame, site, plot, number, is_selected: cursor == number)
   }
 
@@ -48,6 +51,16 @@ pub fn draw(
   }
 
   draw_ties(edit frame, street)
+}
+
+fn draw_layer(edit frame: Frame, site: Site, layer: Layer) {
+  left = site.left + (site.width() - scenery.width) / 2
+  top = site.ground - layer.rows.size
+  for row, line in layer.rows {
+    for column, char in line.char_list() {
+      if char != ' ' { frame.put(left + column, top + row, "{char}", layer.style) }
+    }
+  }
 }
 
 // Each of the first three is a left end, a run, a joint and a right end.

@@ -15,6 +15,7 @@ import ./words
 
 const min_columns = 80
 const min_rows = 24
+const beat_time = 400ms
 
 // On a tall screen the street gets this much more sky, and the rest is left blank.
 const extra_sky = 4
@@ -68,12 +69,16 @@ fn play(edit state: App, street_rows: Size) {
 }
 
 fn street_view(state: App, rows: Size) {
+  // The timer's only job is to make the view run again while a machine is at work.
+  if state.game.estate.has_works() { _ = ui.every("machines", beat_time) }
+  beat = ui.elapsed().ms() / beat_time.ms()
   candidates = state.candidates()
   ui.canvas(height: :fixed(rows), (edit frame) => {
     picture.draw(
       edit frame,
       state.game.estate,
       state.cursor.plot,
+      beat,
       address => emphasis(state, candidates, address),
     )
   })

@@ -129,3 +129,13 @@ test "from the closing map you can look back, undo, retry or go on" {
   expect screen_after(ended + "e") == frame_after("", state: App.new(9)).text()
   expect screen_after(ended + "nbd\r") == screen_after(ended)
 }
+
+test "the machines move by themselves, and nothing else does" {
+  (keys, is_moving) = each(("", false), ("b1", true), (gorse_emptied + "d", true))
+  var state = App.new(8), session = ui.Session.new((80, 24))
+  session.send_keys(keys)
+  before = session.render((edit provider) => with ui.View = edit provider { show(edit state) })
+  session.advance(beat_time)
+  after = session.render((edit provider) => with ui.View = edit provider { show(edit state) })
+  expect (after.text() != before.text()) == is_moving
+}

@@ -100,9 +100,7 @@ pub fn advice(current: Game) -> Text {
     return "There's spare ground. Press b to build on it."
   }
 
-  if street.plots.any(plot => plot is :rising(_, _) | :falling(_)) {
-    return "Work is under way. Press n for next year."
-  }
+  if street.has_works() { return "Work is under way. Press n for next year." }
 
   "Empty an old block. Press Enter on a household, or on a free home."
 }
