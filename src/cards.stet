@@ -13,14 +13,7 @@ import ./words
 pub const lines = 5
 
 fn card(title: Str, weight: u16, children: fn()) {
-  ui.panel(
-    title,
-    width: :weighted(weight),
-    height: :fill,
-    padding: (1, 0),
-    border_style: palette.muted,
-    children,
-  )
+  ui.panel(title, width: :weighted(weight), height: :fill, padding: (1, 0), children)
 }
 
 fn main_card(title: Str, children: fn()) { card(title, 11, children) }
@@ -35,6 +28,10 @@ pub fn selection(state: App) {
     :spare => main_card("Spare ground", () => ui.text("There's room here for one new block."))
     :rising(block, years_left) => main_card("{block.name}, being built", () => {
       ui.text("Its {2 * block.floors.size} homes open in {years_left.with_noun("year", "years")}.")
+      floors = block.floors.map(((left, right)) => "{left}+{right}")
+      ui.text(
+        "Bedrooms from the ground up: {floors.join(", ")}. It has {if block.has_lift { "a" } else { "no" }} lift."
+      )
     })
     :falling(block) => main_card("{block.name}, coming down", () => {
       ui.text("The ground will be clear next year.")

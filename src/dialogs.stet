@@ -36,7 +36,7 @@ fn columns(cells: [Text], style: tui.Style = palette.plain) {
 
 fn floor_plan(design: Design, floor: Int) -> Text {
   (left, right) = design.floors().get(floor) else return ""
-  "┃{"□".repeat(left).pad_end(3)}{if design.has_lift { "↕" } else { "┃" }}{"□".repeat(right).pad_end(3)}┃"
+  "┃{"▯".repeat(left).pad_end(3)}{if design.has_lift { "↕" } else { "┃" }}{"▯".repeat(right).pad_end(3)}┃"
 }
 
 // Lists what the households in each old block need, largest first, to set beside the designs.
@@ -51,7 +51,7 @@ fn demand(street: Estate) {
       .sorted_by(family => -family.bedrooms_needed())
       .map(
         family => (
-          "■".repeat(family.bedrooms_needed()) + if family.needs_step_free { "▼" } else { "" }
+          "▮".repeat(family.bedrooms_needed()) + if family.needs_step_free { "▼" } else { "" }
         ).pad_end(5)
       )
     ui.label("  {block.name.pad_end(7)}{needs.join(" ")}", style: tui.Style {

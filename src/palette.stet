@@ -15,7 +15,7 @@ pub const new_wall = Style { color: :numbered(109) }
 pub const grass = Style { color: :numbered(64) }
 pub const machine = Style { color: :numbered(214) }
 
-const origin_colors: [u8; 7] = [209, 178, 71, 37, 69, 170, 137]
+const origin_colors: [u8; 7] = [209, 178, 141, 37, 69, 170, 137]
 
 // A household keeps the color of the block that it began in, which shows how far each has
 // scattered.

@@ -38,7 +38,7 @@ pub fn draw(
   beat: Size,
   emphasis: fn(Address) -> Emphasis,
 ) {
-  frame.put(0, frame.rows - 2, "▂".repeat(frame.columns), palette.grass)
+  frame.put(0, frame.rows - 2, "▀".repeat(frame.columns), palette.grass)
   for number, plot in street.plots {
     site = Site.of(frame, number)
     if plot is :standing(block) { draw_walls(edit frame, site, block) }
@@ -118,7 +118,7 @@ fn draw_home(edit frame: Frame, street: Estate, address: Address, emphasis: Emph
   home = street.home(address) else return
   site = Site.of(frame, address.plot)
   var name = "free", name_style = palette.good
-  var rooms = "□".repeat(home.bedrooms), rooms_style = palette.good
+  var rooms = "▯".repeat(home.bedrooms), rooms_style = palette.good
   if street.occupant(address) is some(id) {
     household = street.households[id]
     name = household.family.name
@@ -138,13 +138,13 @@ fn draw_home(edit frame: Frame, street: Estate, address: Address, emphasis: Emph
   )
 }
 
-// A bedroom is ■ if it's used, □ if it's spare and ! if it's lacking. ▼ means no stairs, and it
+// A bedroom is ▮ if it's used, ▯ if it's spare and ! if it's lacking. ▼ means no stairs, and it
 // becomes ✗ in a home that has them.
 pub fn rooms_in_use(family: Family, home: Home) -> Text {
   needed = family.bedrooms_needed()
   var marks = ""
   for room in 0..max(needed, home.bedrooms) {
-    marks.add(if room >= home.bedrooms { "!" } else if room < needed { "■" } else { "□" })
+    marks.add(if room >= home.bedrooms { "!" } else if room < needed { "▮" } else { "▯" })
   }
 
   if family.needs_step_free {
@@ -157,7 +157,7 @@ pub fn rooms_in_use(family: Family, home: Home) -> Text {
 fn emphasized(style: Style, emphasis: Emphasis) -> Style {
   match emphasis {
     :plain => style
-    :faded => Style { color: :numbered(240), dim: true }
+    :faded => Style { color: :numbered(241) }
     :cursor => Style { reverse: true, bold: true }
     :chosen => Style { color: :numbered(214), reverse: true, bold: true }
     :friend => Style { color: :numbered(231), background: :numbered(125), underline: true }

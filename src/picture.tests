@@ -15,11 +15,11 @@ test "the picture shows each home, who lives there and their ties" {
   expect foot_of(small_estate(), 8) == [
     " ┌╌╌╌╌┬╌╌╌╌┐           ┏━━━━┳━━━━┓",
     " ╎Khan╎free╎           ┃free┃free┃",
-    " ╎■■  ╎□   ╎   ▄█▄     ┃□□□ ┃□   ┃",
+    " ╎▮▮  ╎▯   ╎   ▄█▄     ┃▯▯▯ ┃▯   ┃",
     " ├╌╌●╌┼╌╌╌╌┤  ▐███▌ ▄  ┠────╂────┨",
     " ╎Diaz♥Chen╎   ▀█▀ ███ ┃Ruiz┃free┃",
-    " ╎■▼  ╎■■  ╎ ,  ┃ . ┃ ,┃■□  ┃□□  ┃",
-    "▂┴────┴────┴▂▂▂▂▂▂▂▂▂▂▂┻━━━━┻━━━━┻",
+    " ╎▮▼  ╎▮▮  ╎ ,  ┃ . ┃ ,┃▮▯  ┃▯▯  ┃",
+    "▀┴────┴────┴▀▀▀▀▀▀▀▀▀▀▀┻━━━━┻━━━━┻",
     "   ▸ Ash ◂     spare      Holly",
   ]
 }
@@ -32,5 +32,5 @@ test "friends who weren't neighbors have a mark of their own" {
 
 test "a need that isn't met shows without color" {
   family = Family { name: "Diaz", people: 5, age: 50, needs_step_free: true }
-  expect rooms_in_use(family, Home { bedrooms: 2, is_step_free: false, is_old: true }) == "■■!✗"
+  expect rooms_in_use(family, Home { bedrooms: 2, is_step_free: false, is_old: true }) == "▮▮!✗"
 }

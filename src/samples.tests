@@ -1,8 +1,8 @@
 // A small estate for tests, whose every household is known:
 //
 //     Ash (old)           spare        Holly (new)
-//     Khan ■■   free □                 free □□□  free □
-//     Diaz ■▼   Chen ■■                Ruiz ■□   free □□
+//     Khan ▮▮   free ▯                 free ▯▯▯  free ▯
+//     Diaz ▮▼   Chen ▮▮                Ruiz ▮▯   free ▯▯
 //
 // Diaz is friends with Chen and Ruiz. Neither block has a lift.
 import ./blocks { Address, Block, Floor, PlotNumber, Side }

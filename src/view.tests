@@ -70,13 +70,14 @@ const gorse_emptied = "b3nnllk\r\rj\r\rl\r\rk\r\rk\r\rh\r\r"
 test "b offers the designs from anywhere, beside what each old block needs" {
   screen = screen_after("hhhb")
   expect screen.contains("1 Walk-up        2 Family house   3 Lift house     4 Tower")
-  expect screen.contains("Gorse  ■■■   ■■    ■■    ■■    ■▼    ■ ")
+  expect screen.contains("Gorse  ▮▮▮   ▮▮    ▮▮    ▮▮    ▮▼    ▮ ")
   expect screen_after("hhhb\x1b") == screen_after("")
   expect screen_after("b1b").contains("No ground is spare.")
 }
 
 test "a block opens as the years pass, and the news tells how families have changed" {
   expect screen_after("b4").contains("Its 8 homes open in 2 years.")
+  expect screen_after("b2").contains("Bedrooms from the ground up: 3+3, 3+3.")
   screen = screen_after("b4nn")
   expect screen.contains("Holly opened") and screen.contains("Holly 1, free")
   expect screen.contains("Abdi: a parent moved in") and screen.contains("Ill-housed 1")
