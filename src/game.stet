@@ -6,7 +6,7 @@ import ./estate { Estate, Id }
 import ./families { Change }
 import ./opening
 
-pub const last_year = 16
+pub const last_year = 15
 const changes_each_year = 3
 
 // There's a name for each plot, so they're all taken only when no ground is spare.
@@ -66,15 +66,16 @@ pub fn Game.demolish(edit self, plot: PlotNumber) {
   }
 }
 
-// Goes on to the next year, or ends the game if this was the last.
+// Goes on to the next year, or ends the game if this was the last. Nothing is forecast in the last
+// year, so no family changes when it's too late to help them.
 pub fn Game.end_year(edit self) {
+  @news = coming_news(@estate)
+  @estate.pass_year()
   if @year == last_year {
     @is_over = true
     return
   }
 
-  @news = coming_news(@estate)
-  @estate.pass_year()
   @year += 1
   if @year < last_year { @forecast_changes() }
 }

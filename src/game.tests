@@ -51,5 +51,22 @@ test "families change just as was forecast, and the funding runs out" (seed: u32
   }
 
   game.end_year()
-  expect game.is_over and game.year == last_year
+  expect game.is_over and game.year == last_year and game.news.is_empty()
+}
+
+test "a demolition that begins in the last year counts" {
+  var game = Game { ..small_game(), year: last_year - 1 }
+  game.build(1, :walk_up)
+  game.end_year()
+  for (name, home) in [
+    ("Diaz", at(1, 0, :left)),
+    ("Chen", at(1, 1, :left)),
+    ("Khan", at(1, 1, :right)),
+  ] {
+    game.move(id_of(game.estate, name), home)
+  }
+
+  game.demolish(0)
+  game.end_year()
+  expect game.is_over and game.estate.old_blocks_left() == 0
 }

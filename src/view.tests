@@ -11,7 +11,7 @@ fn screen_after(keys: Str) -> Text { frame_after(keys).text() }
 
 test "the street fits the smallest screen, with the cursor on the spare ground" {
   screen = screen_after("")
-  expect screen.contains("Year 1 of 16    Old blocks 6    Old neighbors next door 38/38")
+  expect screen.contains("Year 1 of 15    Old blocks 6    Old neighbors next door 38/38")
   expect screen.contains("Ash       Birch      Cedar      Elder       Fir     ▸ spare ◂    Gorse")
 }
 
@@ -99,9 +99,9 @@ test "u takes back one action at a time, and the same future follows" {
 }
 
 test "when the funding runs out, the closing map gives the count" {
-  expect screen_after("n".repeat(15)).contains("This is the last year.")
-  screen = screen_after(gorse_emptied + "d" + "n".repeat(14))
-  expect screen.contains("Estate 8: the closing map, in year 16")
+  expect screen_after("n".repeat(14)).contains("This is the last year.")
+  screen = screen_after(gorse_emptied + "d" + "n".repeat(13))
+  expect screen.contains("Estate 8: the closing map, in year 15")
   expect screen.contains("☆☆☆ The funding ran out")
     and screen.contains("1 of 6 old blocks are gone")
   expect screen.contains("6 moves in 6 chains.")
@@ -123,9 +123,9 @@ test "f finishes only once the old blocks are gone" {
 }
 
 test "from the closing map you can look back, undo, retry or go on" {
-  ended = gorse_emptied + "d" + "n".repeat(14)
+  ended = gorse_emptied + "d" + "n".repeat(13)
   expect not screen_after(ended).contains("Gorse") and screen_after(ended + "\t").contains("Gorse")
-  expect screen_after(ended + "u").contains("Year 16 of 16")
+  expect screen_after(ended + "u").contains("Year 15 of 15")
   expect screen_after(ended + "r") == screen_after("")
   expect screen_after(ended + "e") == frame_after("", state: App.new(9)).text()
   expect screen_after(ended + "nbd\r") == screen_after(ended)
