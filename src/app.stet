@@ -12,6 +12,8 @@ pub type Mode =
   // One end of a move has been chosen, a household or a free home, and the cursor picks the other.
   | pairing(anchor: Address)
   | choosing_design
+  | reading_help
+  | quitting
 
 pub data Notice { text: Text, is_refusal: Bool = false }
 

@@ -5,7 +5,63 @@ import ./app { App }
 import ./blocks
 import ./designs { Design }
 import ./estate { Estate }
+import ./game
 import ./palette
+import ./tally
+
+const story = """
+  Replace six worn blocks in {game.last_year} years, with one patch of spare ground, while everyone still lives here. Build, move people in, and demolish a block once it's empty. Each move frees a home for somebody else.
+
+  Nobody takes a home that's too small or has stairs they can't climb. Once settled in a new home, they won't move away from friends. For three stars, keep {tally.most_neighbors}% of old neighbors next door and house {tally.most_suited}% well.
+  """
+
+const legend = """
+  ▮ a bedroom in use    ▯ a spare one    ! one too few    ↕ a lift
+  ▼ needs a lift or the ground floor     ✗ needs that, and lacks it
+  Next door, or just above or below:  ● old neighbors  ♥ friends too
+  """
+
+const keys = """
+  arrows  look around (or hjkl)     b  build        u  undo
+  tab     go to a free home         d  demolish     f  finish early
+  enter   arrange a move            n  next year    q  quit
+  """
+
+pub fn help(edit state: App) {
+  ui.dialog(
+    "help",
+    "Before the Wrecking Ball: estate {state.seed}",
+    width: :fixed(74),
+    gap: 1,
+    () => {
+      ui.text(story)
+      ui.text(legend, style: palette.neighbor)
+      ui.text(keys, style: palette.machine)
+      ui.label("Press Enter to play, and ? to see this again.", style: palette.strong)
+
+      if ui.is_pressed(:enter) or ui.is_pressed(:escape) or ui.is_pressed(:char('?')) {
+        state.cancel()
+      }
+
+      if ui.is_pressed(:char('q')) { ask_to_quit(edit state) }
+    },
+  )
+}
+
+// There's nothing to lose until the player has done something.
+pub fn ask_to_quit(edit state: App) {
+  state.cancel()
+  if state.past.is_empty() { ui.quit() } else { state.mode = :quitting }
+}
+
+pub fn confirm_quit(edit state: App) {
+  ui.dialog("quit", "Leave the estate?", () => {
+    ui.text("This game won't be saved.")
+    if ui.is_pressed(:char('y'), help: "quit") { ui.quit() }
+    if ui.is_pressed(:char('n'), help: "keep playing") or ui.is_pressed(:escape) { state.cancel() }
+    ui.key_help()
+  })
+}
 
 pub fn choose_design(edit state: App) {
   ui.dialog("design", "What shall we build?", width: :fixed(72), () => {

@@ -39,6 +39,7 @@ fn run_on_screen(edit app: App) -> ui.Ending {
 fn main() -> u8 {
   options = cli.read<Options>("wrecking-ball") catch e { return cli.report(e) }
   var app = App.new(options.estate else u32(Random.below(random_estates)))
+  app.mode = :reading_help
   ending = run_on_screen(edit app) catch e {
     return io.report(1, "wrecking-ball: can't use the terminal: {e}")
   }

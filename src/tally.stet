@@ -2,6 +2,11 @@
 import ./blocks { is_next_door }
 import ./estate { Estate, Household }
 
+// These are the percentages that the verdicts go by.
+const some_neighbors = 40
+pub const most_neighbors = 70
+pub const most_suited = 90
+
 pub data Share { count: Int, total: Int }
 
 pub data Tally {
@@ -33,9 +38,9 @@ pub fn of(street: Estate) -> Tally {
 
 pub fn Tally.verdict(self) -> Verdict {
   if @old_blocks_left > 0 { return :unfinished }
-  if not @neighbors.reaches(40) { return :scattered }
-  if not @neighbors.reaches(70) { return :mixed }
-  if @suited.reaches(90) { :together } else { :cramped }
+  if not @neighbors.reaches(some_neighbors) { return :scattered }
+  if not @neighbors.reaches(most_neighbors) { return :mixed }
+  if @suited.reaches(most_suited) { :together } else { :cramped }
 }
 
 fn Share.reaches(self, percent: Int) -> Bool { 100 * @count >= percent * @total }

@@ -65,6 +65,8 @@ fn play(edit state: App, street_rows: Size) {
     :browsing => browsing_keys(edit state)
     :pairing(_) => pairing_keys(edit state)
     :choosing_design => dialogs.choose_design(edit state)
+    :reading_help => dialogs.help(edit state)
+    :quitting => dialogs.confirm_quit(edit state)
   }
 }
 
@@ -154,13 +156,15 @@ fn browsing_keys(edit state: App) {
   if ui.is_pressed(:char('n'), help: "next year") { state.end_year() }
   if ui.is_pressed(:char('f')) { state.finish() }
   if ui.is_pressed(:char('u'), help: "undo") { state.undo() }
-  if ui.is_pressed(:char('q'), help: "quit") { ui.quit() }
+  if ui.is_pressed(:char('?'), help: "help") { state.mode = :reading_help }
+  if ui.is_pressed(:char('q'), help: "quit") { dialogs.ask_to_quit(edit state) }
 }
 
 fn pairing_keys(edit state: App) {
   if ui.is_pressed(:enter, help: "move in") { state.confirm_move() }
   cycle_keys(edit state, help: "next on the list")
   if ui.is_pressed(:escape, help: "cancel") { state.cancel() }
+  if ui.is_pressed(:char('q')) { dialogs.ask_to_quit(edit state) }
 }
 
 fn cycle_keys(edit state: App, help: Str) {

@@ -140,3 +140,23 @@ test "the machines move by themselves, and nothing else does" {
   after = session.render((edit provider) => with ui.View = edit provider { show(edit state) })
   expect (after.text() != before.text()) == is_moving
 }
+
+test "the help fits the smallest screen, and so does the line of keys" {
+  screen = screen_after("?")
+  expect screen.contains("Before the Wrecking Ball: estate 8")
+    and screen.contains("Press Enter to play")
+  expect screen_after("?\r") == screen_after("") and screen_after("").contains("? help  q quit")
+}
+
+fn quits(keys: Str) -> Bool {
+  var state = App.new(8), session = ui.Session.new((80, 24))
+  session.send_keys(keys, uses_alt: false)
+  _ = session.render((edit provider) => with ui.View = edit provider { show(edit state) })
+  session.has_quit()
+}
+
+test "q asks first, if there's a game to lose" {
+  expect quits(each("q", "?q", "\t\rq", "b1qy"))
+  expect not quits(each("b1q", "b1qny"))
+  expect screen_after("b1qn") == screen_after("b1")
+}
