@@ -1,4 +1,4 @@
-// wrecking-ball [--estate NUMBER]
+// wrecking-ball [ESTATE]
 //
 // Plays Before the Wrecking Ball on the whole terminal.
 import cli
@@ -14,7 +14,7 @@ data Options {
   estate: u32?,  // play the estate with this number, and not a random one
 }
 
-Options is cli.Cli { estate as "--estate NUMBER" }
+Options is cli.Cli { estate as "ESTATE" }
 
 // A random estate's number is kept short, so that it's easy to note down and play again.
 const random_estates = 100_000

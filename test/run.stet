@@ -1,11 +1,28 @@
-// Types into the built program, PROGRAM, on a terminal of its own, and checks what it draws.
-//
-// Keep this to starting, a key or two and quitting. Test whole screens with a ui.Session.
+// Plays a whole game on the built program, PROGRAM, on a terminal of its own.
 import exec
 import net
 import settings
 import tasks
 import extra/tui
+
+// The keys for each year of a three-star game on estate 8.
+const years = [
+  "b3n",
+  "n",
+  "hhhhhhk\r\rl\rhk\rhj\rlllll\rl\r\rkk\r\rdn",
+  "b1n",
+  "hhhhhhjj\rhhhhhhhjj\rk\rhk\rk\rhkk\rh\rkk\rj\r\rj\r\rdn",
+  "b4n",
+  "hhkk\r\rn",
+  "lllllj\rllj\rhj\rlllllllkk\rk\r\rk\rllljj\rljj\r\rkk\rjjj\rdllll\r\rn",
+  "hhhhb2n",
+  "l\r\rk\r\rjj\r\rlkk\r\rj\rhhhhh\rj\r\rdn",
+  "b4n",
+  "n",
+  "lllll\r\rk\rj\rlj\r\rk\r\rk\rl\rh\rlk\rdn",
+  "b2n",
+  "hj\rlk\rk\rllllj\rh\r\rlk\rlll\rl\rhh\rhhk\r\rdn",
+]
 
 // Plays the program's output on `screen`, which is a terminal emulator, until that shows `text`.
 fn wait_for(terminal: net.Conn, edit screen: tui.Pane, text: Str) {
@@ -25,15 +42,19 @@ fn main() {
     input_permit: exec.any_input(),
   }
 
-  // To pass arguments, write "{program} ARG" in place of `program`.
-  :started(child) = exec.start(program, options) else panic("it didn't start")
+  :started(child) = exec.start("{program} 8", options) else panic("it didn't start")
   terminal = Exec.stream(child, :input) else panic("it has no terminal")
   var screen = tui.Pane.new(80, 24, 0)
   wait_for(terminal, edit screen, "Press Enter to play")
   terminal.add("\r".bytes)
-  wait_for(terminal, edit screen, "Spare ground")
-  terminal.add("l".bytes)
-  wait_for(terminal, edit screen, "bedroom")
+  for index, keys in years {
+    wait_for(terminal, edit screen, "Year {index + 1} of 15")
+    terminal.add(keys.bytes)
+  }
+
+  wait_for(terminal, edit screen, "★★★ New walls, and the same old knock at the door.")
+  wait_for(terminal, edit screen, "30 of 38 pairs of old neighbors still live next door")
+  wait_for(terminal, edit screen, "34 of 34 households have a home that suits them")
   terminal.add("q".bytes)
 
   // Read to the end, since it can't end while the terminal's buffer is full.

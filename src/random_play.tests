@@ -1,0 +1,43 @@
+// Presses whatever keys the screen is listening for, and checks the rules from outside after each.
+import random
+import extra/term_ui as ui
+import ./app { App }
+import ./estate { Estate }
+import ./view
+
+fn expect_rules_kept(before: Estate, after: Estate, is_one_move: Bool) {
+  expect after.households.size == 34
+  expect Set.of(after.households.map(household => household.address)).size == 34
+
+  for index, household in after.households {
+    address = household.address
+    :standing(block) = after.plots[address.plot] else panic("{household.family.name} has no block")
+    (left, right) = block.floors[address.floor]
+    if is_one_move and address != before.households[index].address {
+      expect household.family.people <= 2 * if address.side is :left { left } else { right }
+      expect address.floor == 0 or block.has_lift or not household.family.needs_step_free
+    }
+  }
+}
+
+test "no keys break a rule, panic or overflow the screen" (seed: u32, is_large: Bool) {
+  set_time_limit(120s)
+  var rng = random.new(seed), state = App.new(seed)
+  var session = ui.Session.new(if is_large { (141, 40) } else { (80, 24) })
+  _ = session.render((edit provider) => with ui.View = edit provider { view.show(edit state) })
+  for _ in 0..100 {
+    before = copy state
+    event = rng.choice(session.active_events()) else panic("some key is always live")
+    if event is :key(:char('q'), _) { continue }
+    session.send_event(event)
+    frame =
+      session.render((edit provider) => with ui.View = edit provider { view.show(edit state) })
+
+    expect_rules_kept(
+      before.game.estate,
+      state.game.estate,
+      is_one_move: state.past.size > before.past.size,
+    )
+    expect not frame.text().contains("…") or frame.text().contains("Chain of")
+  }
+}
