@@ -33,6 +33,10 @@ pub fn Address.door(self) -> Int { 2 * @floor + Int(@side) + 1 }
 
 // Two homes are next door if they share a landing, or one is directly above the other.
 pub fn is_next_door(a: Address, b: Address) -> Bool {
+  spec shares_landing = a.floor == b.floor and a.side != b.side
+  spec is_stacked = a.side == b.side and (a.floor == b.floor + 1 or b.floor == a.floor + 1)
+  claim result == (a.plot == b.plot and (shares_landing or is_stacked))
+
   a.plot == b.plot and (a.floor - b.floor).abs() + (Int(a.side) - Int(b.side)).abs() == 1
 }
 

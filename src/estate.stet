@@ -44,6 +44,7 @@ pub fn Estate.new(take plots: Plots, take households: List<Household>) -> Estate
 
 pub fn Estate.befriend(edit self, a: Id, b: Id) {
   require a != b
+  claim same_addresses(@households, old @households)
 
   @households[a].friends.push_unique(b)
   @households[b].friends.push_unique(a)
@@ -216,7 +217,9 @@ pub fn Estate.pass_year(edit self) {
 }
 
 spec fn same_addresses(now: [Household], before: [Household]) -> Bool {
-  now.size == before.size and every i in 0..now.size { now[i].address == before[i].address }
+  now.size == before.size and every i in 0..now.size {
+    now[i].address == before[i].address and now[i].first_address == before[i].first_address
+  }
 }
 
 pub fn Estate.has_works(self) -> Bool { @plots.any(plot => plot is :rising(_, _) | :falling(_)) }

@@ -26,7 +26,7 @@ fn play(seed: u32, edit rng: Rng) -> Game {
   while not current.is_over {
     while best_clearance(current, edit rng) is some(cleared) { current = cleared }
     relieve_hardship(edit current)
-    if current.finish() { break }
+    if current.estate.old_blocks_left() == 0 { break }
 
     for plot in 0..plot_count {
       if current.estate.plots[plot] is :spare {

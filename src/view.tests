@@ -110,7 +110,7 @@ test "when the funding runs out, the closing map gives the count" {
 test "the count on the closing map is the number of ties that it draws" {
   won = planner.winning_game(8, 200) else panic("estate 8 can be won")
   lines =
-    frame_after("", state: App { ..App.new(8), game: won }).text().lines().map(line => "{line}")
+    frame_after("f", state: App { ..App.new(8), game: won }).text().lines().map(line => "{line}")
   map = lines[1..=picture.min_rows].join("")
   expect lines[16].contains(
     " {map.count("●") + map.count("♥")} of 38 pairs of old neighbors still live next door"
@@ -120,6 +120,11 @@ test "the count on the closing map is the number of ties that it draws" {
 
 test "f finishes only once the old blocks are gone" {
   expect screen_after("f").contains("The work isn't finished")
+
+  won = planner.winning_game(8, 200) else panic("estate 8 can be won")
+  state = App { ..App.new(8), game: won }
+  expect frame_after("", state: state).text().contains("press f to finish")
+  expect frame_after("f", state: state).text().contains("the closing map, in year {won.year}")
 }
 
 test "from the closing map you can look back, undo, retry or go on" {
