@@ -5,8 +5,8 @@
   to leave an old block. So a household in an old block, or in a home that no longer suits it,
   accepts any home that meets its needs, and names the one nearest its friends as its favorite. One
   that's settled in a new home that suits it refuses to move farther from its friends.
-- **When does the game end?** The spec doesn't say. The funding runs out after a fixed number of
-  years, and the player may finish sooner once the six old blocks are down.
+- **When does the game end?** The spec doesn't say. The funding runs out after 15 years, and the
+  player may finish sooner once the six old blocks are down.
 
 ## Rules that must always hold
 1. Demolition never begins while anyone lives in the block.
@@ -16,3 +16,22 @@
 5. A household's favorite home is the one nearest its friends, and one that's settled is never
    moved farther from them.
 6. The closing map's count of old neighbors is the true one.
+
+## Other rules
+- Next door means across the landing, or directly above or below. Old neighbors are the pairs who
+  were next door in year 1, and they count wherever they're next door again.
+- Nearness to friends is the sum of 3 for each friend next door, 2 for one elsewhere in the block
+  and 1 for one in the next block.
+- Two people share a bedroom. A home is step-free on the ground floor, or in a block with a lift.
+- A family that outgrows its home, or can't manage its stairs any more, stays there until it's moved.
+  It counts as ill-housed.
+- Three families change each year, and each change is shown a year ahead. None changes at the end of
+  the last year. Households never form, split or die out.
+- An estate's number fixes how its families will change, whatever the player does or undoes.
+- A walk-up or a family house takes a year to build, and a lift house or a tower takes two.
+  Demolition takes a year, and counts if it begins in the last one. An empty new block can be
+  demolished too.
+- Moves are free and take no time, and any number of plots can be worked on at once.
+- In a household's list of homes, those in its own old block come last, even if one is its favorite.
+- With an old block left there are no stars. Otherwise, fewer than 40% of old neighbors next door
+  earns one, and anything from there to the three-star mark earns two.
