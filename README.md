@@ -7,7 +7,7 @@ map shows how many old neighbors still live next door.
 
     ┌╌╌╌╌┬╌╌╌╌┐ ┏━━━━┳━━━━┓     ▮ ▯  a bedroom in use, and a spare one
     ╎Khan╎free╎ ┃free┃free┃     !    a bedroom too few
-    ╎▮▮! ╎▯   ╎ ┃▯▯  ↕▯   ┃     ▼ ✗  can't climb stairs, and has to
+    ╎▮▮! ╎▯   ╎ ┃▯▯  ↕▯   ┃     ▼    can't climb stairs (✗ if the home has them)
     ├╌╌●╌┼╌╌╌╌┤ ┠────╂────┨     ↕    a lift
     ╎Diaz♥Chen╎ ┃Ruiz┃free┃     ●    old neighbors, still next door
     ╎▮▼  ╎▮▮  ╎ ┃▮▯▯ ↕▯▯  ┃     ♥    who are friends too
