@@ -1,5 +1,6 @@
 // The ground and the buildings. The estate is one street of plots, and a block has two apartments
 // on each floor.
+import ./rules
 
 pub const plot_count = 7
 pub const max_floors = 4
@@ -33,14 +34,14 @@ pub fn Address.door(self) -> Int { 2 * @floor + Int(@side) + 1 }
 
 // Two homes are next door if they share a landing, or one is directly above the other.
 pub fn is_next_door(a: Address, b: Address) -> Bool {
-  spec shares_landing = a.floor == b.floor and a.side != b.side
-  spec is_stacked = a.side == b.side and (a.floor == b.floor + 1 or b.floor == a.floor + 1)
-  claim result == (a.plot == b.plot and (shares_landing or is_stacked))
+  claim result == rules.are_next_door(a, b)
 
   a.plot == b.plot and (a.floor - b.floor).abs() + (Int(a.side) - Int(b.side)).abs() == 1
 }
 
 pub fn nearness(a: Address, b: Address) -> Nearness {
+  claim result.points == rules.points(a, b)
+
   if is_next_door(a, b) { return :next_door }
   match (a.plot - b.plot).abs() {
     0 => :same_block

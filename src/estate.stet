@@ -3,6 +3,7 @@
 import ./blocks { Address, Home, Plot, PlotNumber, plot_count }
 import ./designs { Design }
 import ./families { Change, Family, Shortfall }
+import ./rules
 
 pub type Id = index of Estate.households
 pub type Plots = [Plot; plot_count]
@@ -82,6 +83,8 @@ pub fn Estate.hardship(self, id: Id) -> Shortfall? {
 
 // Measures how near a household's friends would be if it lived at `address`.
 pub fn Estate.company(self, id: Id, address: Address) -> Int {
+  claim result == rules.nearness_to_friends(@households, @households[id].friends, address)
+
   @households[id].friends.sum(
     friend => blocks.nearness(address, @households[friend].address).points
   )
@@ -92,6 +95,9 @@ pub fn Estate.is_settled(self, id: Id) -> Bool { not @home_of(id).is_old and @ha
 
 // Says why a household wouldn't move to `address`, or returns none if it would.
 pub fn Estate.refusal(self, id: Id, address: Address) -> Refusal? {
+  require Int(id) < @households.size
+  claim (result is none) == rules.accepts(self, @households[id], address)
+
   home = @home(address) else return :no_home
   if @occupant(address) is not none { return :occupied }
   if @households[id].family.shortfall(home) is some(shortfall) { return :unfit(shortfall) }
@@ -105,12 +111,18 @@ pub fn Estate.refusal(self, id: Id, address: Address) -> Refusal? {
 // Lists the homes that a household would accept, beginning with its favorite, which is the one
 // nearest its friends. Between two that are as near, it prefers a new one, and then the smaller.
 pub fn Estate.choices(self, id: Id) -> List<Address> {
-  claim every address in result { @refusal(id, address) is none }
+  require Int(id) < @households.size
+
+  spec mover = @households[id]
+  claim every address in result { rules.accepts(self, mover, address) }
   claim every address: Address {
-    if @refusal(id, address) is none { result.has(address) }
+    if rules.accepts(self, mover, address) { result.has(address) }
   }
 
-  claim every address in result { @company(id, address) <= @company(id, result[0]) }
+  claim every address in result {
+    rules.nearness_to_friends(@households, mover.friends, address)
+      <= rules.nearness_to_friends(@households, mover.friends, result[0])
+  }
 
   accepted = blocks.all_addresses().filter(address => @refusal(id, address) is none)
   by_fit = accepted.sorted_by(address => {
@@ -136,27 +148,11 @@ pub fn Estate.takers(self, address: Address) -> List<Id> {
     )
 }
 
-// This says what a family needs from the street itself, and shares no code with `refusal`.
-spec fn meets_needs(plots: Plots, family: Family, address: Address) -> Bool {
-  :standing(block) = plots[address.plot] else return false
-  (left, right) = block.floors.get(address.floor) else return false
-  beds = 2 * if address.side is :left { left } else { right }
-  has_stairs = address.floor > 0 and not block.has_lift
-  family.people <= beds and not (family.needs_step_free and has_stairs)
-}
-
 pub fn Estate.move(edit self, id: Id, to: Address) {
   require Int(id) < @households.size
 
   spec mover = (old self).households[id]
-  spec is_free = (old self).households.all(household => household.address != to)
-  spec loses_friends = (old self).company(id, to) < (old self).company(id, mover.address)
-  spec is_settled = meets_needs(old @plots, mover.family, mover.address)
-    and (old @plots)[mover.address.plot] is :standing(block)
-    and not block.is_old
-
-  claim succeeds
-    == (is_free and meets_needs(@plots, mover.family, to) and not (is_settled and loses_friends))
+  claim succeeds == rules.accepts(old self, mover, to)
   claim if succeeds { @households[id] == Household { ..mover, address: to } }
   claim if fails { identical(self, old self) }
 

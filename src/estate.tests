@@ -24,6 +24,16 @@ test "a household prefers the home nearest its friends" {
   expect street.choices(id_of(street, "Ruiz"))[0] == at(0, 1, :right)
 }
 
+test "every friend counts toward how near a home is" {
+  var street = small_estate()
+  chen = id_of(street, "Chen")
+  street.befriend(chen, id_of(street, "Ruiz"))
+  street.move(id_of(street, "Diaz"), at(2, 0, :right))
+  street.befriend(chen, id_of(street, "Khan"))
+  expect street.company(chen, at(2, 1, :left)) == 2 + 3 + 0
+  expect street.company(chen, at(0, 1, :right)) == 0 + 0 + 3
+}
+
 test "with no friend near, it prefers a new home, and then the smaller" {
   street = small_estate()
   expect street.choices(id_of(street, "Khan")) == [at(2, 0, :right), at(2, 1, :left)]

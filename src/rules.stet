@@ -1,0 +1,49 @@
+// The rules in NOTES.md, in terms for claims to use. They're written from the notes, and call none
+// of the code that they judge, so that one slip can't change both.
+import ./blocks { Address }
+import ./estate { Estate, Household, Id, Plots }
+import ./families { Family }
+
+pub spec fn are_next_door(a: Address, b: Address) -> Bool {
+  shares_landing = a.floor == b.floor and a.side != b.side
+  is_stacked = a.side == b.side and (a.floor == b.floor + 1 or b.floor == a.floor + 1)
+  a.plot == b.plot and (shares_landing or is_stacked)
+}
+
+// What one friend adds to a home's nearness to friends.
+pub spec fn points(home: Address, friend: Address) -> Int {
+  if are_next_door(home, friend) { return 3 }
+  if home.plot == friend.plot { return 2 }
+  if home.plot == friend.plot + 1 or friend.plot == home.plot + 1 { 1 } else { 0 }
+}
+
+pub spec fn nearness_to_friends(households: [Household], friends: [Id], home: Address) -> Int {
+  friends.sum(id => if households.get(Int(id)) is some(friend) {
+    points(home, friend.address)
+  } else {
+    0
+  })
+}
+
+pub spec fn meets_needs(plots: Plots, family: Family, address: Address) -> Bool {
+  :standing(block) = plots[address.plot] else return false
+  (left, right) = block.floors.get(address.floor) else return false
+  beds = 2 * if address.side is :left { left } else { right }
+  has_stairs = address.floor > 0 and not block.has_lift
+  family.people <= beds and not (family.needs_step_free and has_stairs)
+}
+
+pub spec fn is_settled(plots: Plots, household: Household) -> Bool {
+  meets_needs(plots, household.family, household.address)
+    and plots[household.address.plot] is :standing(block)
+    and not block.is_old
+}
+
+pub spec fn accepts(street: Estate, mover: Household, to: Address) -> Bool {
+  is_free = every household in street.households { household.address != to }
+  loses_friends = nearness_to_friends(street.households, mover.friends, to)
+    < nearness_to_friends(street.households, mover.friends, mover.address)
+  is_free
+    and meets_needs(street.plots, mover.family, to)
+    and not (is_settled(street.plots, mover) and loses_friends)
+}
