@@ -24,6 +24,10 @@ pub type Estate { pub readonly plots: Plots, pub readonly households: List<House
       if i != j { @households[i].address != @households[j].address }
     }
   }
+  // These hold for any change to the estate, including one that's added later.
+  claim every method { rules.spares_lived_in_blocks(old self, self) }
+  claim every method { rules.loses_nobody(old self, self) }
+  claim every method { rules.moves_only_the_willing(old self, self) }
 
 pub type Refusal = no_home | occupied | unfit(Shortfall) | settled
 pub type Obstacle = not_spare | not_standing | lived_in(households: Size)
@@ -52,6 +56,8 @@ pub fn Estate.befriend(edit self, a: Id, b: Id) {
 }
 
 pub fn Estate.ids(self) -> List<Id> {
+  claim result.size == @households.size and every at, id in result { Int(id) == at }
+
   var ids = List<Id>()
   for id: Id, _ in @households { ids.push(id) }
   ids
@@ -63,11 +69,16 @@ pub fn Estate.home(self, address: Address) -> Home? {
 
 pub fn Estate.occupant(self, address: Address) -> Id? {
   claim (result is none) == @households.all(household => household.address != address)
+  claim if result is some(id) { @households[id].address == address }
 
   Id.at(@households, try @households.find_where(household => household.address == address))
 }
 
 pub fn Estate.empty_homes(self) -> List<Address> {
+  claim every address: Address {
+    result.has(address) == (has_home(@plots, address) and rules.is_free(self, address))
+  }
+
   blocks.all_addresses()
     .filter(address => @home(address) is not none and @occupant(address) is none)
 }
@@ -136,6 +147,13 @@ pub fn Estate.choices(self, id: Id) -> List<Address> {
 // Lists the households that would accept a home, beginning with those who'd have the most friends
 // near it, and then the most old neighbors. After that, it goes by need and by the closest fit.
 pub fn Estate.takers(self, address: Address) -> List<Id> {
+  claim every id: Id {
+    result.has(id)
+      == (@households.get(Int(id)) is some(household) and rules.accepts(self, household, address))
+  }
+
+  claim result.size == @households.count(household => rules.accepts(self, household, address))
+
   @ids()
     .filter(id => @refusal(id, address) is none)
     .sorted_by(
@@ -169,6 +187,7 @@ pub fn Estate.move(edit self, id: Id, to: Address) {
 pub fn Estate.build(edit self, plot: PlotNumber, design: Design, name: Str) {
   claim succeeds == ((old @plots)[plot] is :spare)
   claim if fails { identical(self, old self) }
+  claim same_plots_except(@plots, old @plots, plot)
   claim @households == old @households
 
   if @plots[plot] is not :spare { fail Obstacle.not_spare }
@@ -184,6 +203,7 @@ pub fn Estate.demolish(edit self, plot: PlotNumber) {
 
   claim succeeds == (is_empty and (old @plots)[plot] is :standing(_))
   claim if succeeds { @plots[plot] is :falling(_) } else { identical(self, old self) }
+  claim same_plots_except(@plots, old @plots, plot)
   claim @households == old @households
 
   :standing(block) = @plots[plot] else fail Obstacle.not_standing
@@ -213,8 +233,12 @@ pub fn Estate.pass_year(edit self) {
 }
 
 spec fn same_addresses(now: [Household], before: [Household]) -> Bool {
-  now.size == before.size and every i in 0..now.size {
-    now[i].address == before[i].address and now[i].first_address == before[i].first_address
+  now.size == before.size and every i in 0..now.size { now[i].address == before[i].address }
+}
+
+spec fn same_plots_except(now: Plots, before: Plots, plot: PlotNumber) -> Bool {
+  every other in 0..plot_count {
+    if other != plot { now[other] == before[other] }
   }
 }
 

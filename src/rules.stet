@@ -39,11 +39,37 @@ pub spec fn is_settled(plots: Plots, household: Household) -> Bool {
     and not block.is_old
 }
 
+pub spec fn is_free(street: Estate, address: Address) -> Bool {
+  every household in street.households { household.address != address }
+}
+
 pub spec fn accepts(street: Estate, mover: Household, to: Address) -> Bool {
-  is_free = every household in street.households { household.address != to }
   loses_friends = nearness_to_friends(street.households, mover.friends, to)
     < nearness_to_friends(street.households, mover.friends, mover.address)
-  is_free
+  is_free(street, to)
     and meets_needs(street.plots, mover.family, to)
     and not (is_settled(street.plots, mover) and loses_friends)
+}
+
+// A block that anyone lives in is left exactly as it was.
+pub spec fn spares_lived_in_blocks(before: Estate, after: Estate) -> Bool {
+  every household in before.households {
+    after.plots[household.address.plot] == before.plots[household.address.plot]
+  }
+}
+
+// The same households are there, and nobody's first address is rewritten.
+pub spec fn loses_nobody(before: Estate, after: Estate) -> Bool {
+  after.households.size == before.households.size and every at, was in before.households {
+    after.households[at].family.name == was.family.name
+      and after.households[at].first_address == was.first_address
+  }
+}
+
+pub spec fn moves_only_the_willing(before: Estate, after: Estate) -> Bool {
+  every at, was in before.households {
+    if after.households.get(at) is some(now) and now.address != was.address {
+      accepts(before, was, now.address)
+    }
+  }
 }
