@@ -28,8 +28,11 @@
 - Three families change each year, and each change is shown a year ahead. None changes at the end of
   the last year. Households never form, split or die out.
 - An estate's number fixes how its families will change, whatever the player does or undoes.
-- A walk-up or a family house takes a year to build, and a lift house or a tower takes two.
-  Demolition takes a year, and counts if it begins in the last one. An empty new block can be
+- A walk-up or a family house has no lift, and takes a year to build. A lift house or a tower has
+  one, and takes two.
+- From the ground up, the bedrooms are 1+2, 2+3, 2+2 in a walk-up; 3+3, 3+3 in a family house; 3+2,
+  2+1, 2+3 in a lift house; and 3+2, 2+1, 1+2, 1+1 in a tower.
+- Demolition takes a year, and counts if it begins in the last one. An empty new block can be
   demolished too.
 - Moves are free and take no time, and any number of plots can be worked on at once.
 - In a household's list of homes, those in its own old block come last, even if one is its favorite.

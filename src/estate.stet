@@ -186,6 +186,12 @@ pub fn Estate.move(edit self, id: Id, to: Address) {
 
 pub fn Estate.build(edit self, plot: PlotNumber, design: Design, name: Str) {
   claim succeeds == ((old @plots)[plot] is :spare)
+  claim if succeeds {
+    @plots[plot] is :rising(block, years)
+      and rules.is_built_to(block, design)
+      and years == rules.years_to_build(design)
+  }
+
   claim if fails { identical(self, old self) }
   claim same_plots_except(@plots, old @plots, plot)
   claim @households == old @households
@@ -222,11 +228,7 @@ pub fn Estate.forecast(edit self, id: Id, change: Change) {
 // The builders and the wreckers do a year's work, and every family grows older.
 pub fn Estate.pass_year(edit self) {
   claim same_addresses(@households, old @households)
-
-  // Time alone never brings a block down.
-  claim every plot in 0..plot_count {
-    if (old @plots)[plot] is :standing(_) { @plots[plot] == (old @plots)[plot] }
-  }
+  claim every plot in 0..plot_count { rules.is_plot_a_year_on((old @plots)[plot], @plots[plot]) }
 
   for edit plot in @plots { plot.pass_year() }
   for edit household in @households { household.family.grow_older() }

@@ -62,6 +62,27 @@ test "a block opens only when its years of building are over" {
   street.move(id_of(street, "Diaz"), at(1, 0, :left))
 }
 
+test "each design opens on time, with the bedrooms and the stairs that it promises" {
+  (design, years, bedrooms, step_free_homes) = each(
+    (Design.walk_up, 1, "1 2 2 3 2 2", 2),
+    (Design.family_house, 1, "3 3 3 3", 2),
+    (Design.lift_house, 2, "3 2 2 1 2 3", 6),
+    (Design.tower, 2, "3 2 2 1 1 2 1 1", 8),
+  )
+
+  var street = small_estate()
+  street.build(1, design, "Iris")
+  for _ in 0..years {
+    expect street.plots[1] is :rising(_, _)
+    street.pass_year()
+  }
+
+  homes =
+    street.empty_homes().filter(place => place.plot == 1).filter_map(place => street.home(place))
+  expect homes.map(home => "{home.bedrooms}").join(" ") == bedrooms
+  expect homes.count(home => home.is_step_free) == step_free_homes
+}
+
 test "only spare ground can be built on" {
   var street = small_estate()
   street.build(1, :tower, "Iris")

@@ -1,6 +1,7 @@
 // The rules in NOTES.md, in terms for claims to use. They're written from the notes, and call none
 // of the code that they judge, so that one slip can't change both.
-import ./blocks { Address }
+import ./blocks { Address, Block, Plot }
+import ./designs { Design }
 import ./estate { Estate, Household, Id, Plots }
 import ./families { Family }
 
@@ -71,5 +72,26 @@ pub spec fn moves_only_the_willing(before: Estate, after: Estate) -> Bool {
     if after.households.get(at) is some(now) and now.address != was.address {
       accepts(before, was, now.address)
     }
+  }
+}
+
+pub spec fn is_built_to(block: Block, design: Design) -> Bool {
+  block.has_lift == (design is :lift_house | :tower) and not block.is_old
+}
+
+pub spec fn years_to_build(design: Design) -> Int {
+  match design {
+    :walk_up | :family_house => 1
+    :lift_house | :tower => 2
+  }
+}
+
+// A year's work by the builders or the wreckers. Time alone never brings a block down.
+pub spec fn is_plot_a_year_on(before: Plot, after: Plot) -> Bool {
+  match before {
+    :spare | :falling(_) => after is :spare
+    :standing(_) => after == before
+    :rising(block, years) if years > 1 => after == :rising(block, years - 1)
+    :rising(block, _) => after == :standing(block)
   }
 }

@@ -75,6 +75,22 @@ test "b offers the designs from anywhere, beside what each old block needs" {
   expect screen_after("b1b").contains("No ground is spare.")
 }
 
+test "the designs are shown as they are, and each key builds its own" {
+  offer = screen_after("b")
+  expect offer.contains("┃▯  ┃▯▯ ┃        ┃▯▯▯┃▯▯▯┃        ┃▯▯▯↕▯▯ ┃        ┃▯▯▯↕▯▯ ┃")
+  expect offer.contains("6 homes          4 homes          6 homes          8 homes")
+  expect offer.contains("stairs           stairs           lift             lift")
+  expect offer.contains("1 year           1 year           2 years          2 years")
+
+  (key, opening, lift) = each(
+    ("1", "6 homes open in 1 year.", "no lift."),
+    ("2", "4 homes open in 1 year.", "no lift."),
+    ("3", "6 homes open in 2 years.", "a lift."),
+    ("4", "8 homes open in 2 years.", "a lift."),
+  )
+  expect screen_after("b" + key).contains(opening) and screen_after("b" + key).contains(lift)
+}
+
 test "a block opens as the years pass, and the news tells how families have changed" {
   expect screen_after("b4").contains("Its 8 homes open in 2 years.")
   expect screen_after("b2").contains("Bedrooms from the ground up: 3+3, 3+3.")
