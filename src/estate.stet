@@ -221,6 +221,7 @@ pub fn Estate.demolish(edit self, plot: PlotNumber) {
 pub fn Estate.forecast(edit self, id: Id, change: Change) {
   require @households[id].family.can_undergo(change)
   claim same_addresses(@households, old @households)
+  claim @households[id].family == Family { ..(old self).households[id].family, outlook: change }
 
   @households[id].family.outlook = change
 }
@@ -229,6 +230,9 @@ pub fn Estate.forecast(edit self, id: Id, change: Change) {
 pub fn Estate.pass_year(edit self) {
   claim same_addresses(@households, old @households)
   claim every plot in 0..plot_count { rules.is_plot_a_year_on((old @plots)[plot], @plots[plot]) }
+  claim every at, was in old @households {
+    rules.is_family_a_year_on(was.family, @households[at].family)
+  }
 
   for edit plot in @plots { plot.pass_year() }
   for edit household in @households { household.family.grow_older() }

@@ -28,6 +28,17 @@ test "a frail parent needs a bed and no stairs" {
   expect family.bedrooms_needed() == 3 and family.needs_step_free
 }
 
+test "frailty rules out stairs for good" {
+  var family = Family { name: "Diaz", people: 2, age: 80, outlook: :frailty }
+  expect family.shortfall(home(1, false)) is none
+  family.grow_older()
+  expect family.people == 2 and family.shortfall(home(1, false)) == :stairs
+
+  family.outlook = :death
+  family.grow_older()
+  expect family.people == 1 and family.shortfall(home(1, false)) == :stairs
+}
+
 test "no possible change empties a household or outgrows the largest home" {
   var family = Family { name: "Diaz", people: each(1..7), age: each(20, 45, 50, 70, 90) }
   change = each(Change.all)

@@ -1,3 +1,4 @@
+import ./blocks
 import ./samples { at, id_of, small_estate }
 
 fn small_game() -> Game { Game { estate: small_estate(), rng: random.new(1) } }
@@ -52,6 +53,45 @@ test "families change just as was forecast, and the funding runs out" (seed: u32
 
   game.end_year()
   expect game.is_over and game.year == last_year and game.news.is_empty()
+}
+
+test "exactly three families change each year, and the news names them" (seed: u32) {
+  var game = Game.new(seed)
+  for _ in 1..15 {
+    before = game.estate.households.map(household => household.family)
+    game.end_year()
+
+    var changes = List<News>()
+    for id: Id, household in game.estate.households {
+      (was, now) = (before[Int(id)], household.family)
+      if (was.people, was.needs_step_free) != (now.people, now.needs_step_free) {
+        changes.push(:changed(id, was.outlook else panic("{was.name} changed without warning")))
+      }
+    }
+
+    expect changes.size == 3 and game.news == changes
+  }
+}
+
+test "nothing that the player does alters how the families change" (seed: u32) {
+  var idle = Game.new(seed), busy = Game.new(seed), rng = random.new(seed)
+  while not idle.is_over {
+    for plot in 0..blocks.plot_count {
+      busy.build(plot, Design.all[rng.below(Design.all.size)]) catch _ {}
+      busy.demolish(plot) catch _ {}
+    }
+
+    for id in rng.sample(busy.estate.ids(), 3) {
+      if rng.choice(busy.estate.choices(id)) is some(to) { busy.move(id, to) }
+    }
+
+    idle.end_year()
+    busy.end_year()
+    expect busy.estate.households.map(household => household.family)
+      == idle.estate.households.map(household => household.family)
+  }
+
+  expect not busy.chains.is_empty()
 }
 
 test "a demolition that begins in the last year counts" {

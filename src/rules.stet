@@ -95,3 +95,19 @@ pub spec fn is_plot_a_year_on(before: Plot, after: Plot) -> Bool {
     :rising(block, _) => after == :standing(block)
   }
 }
+
+// What was forecast comes true, once, and nothing else happens to a family but a birthday.
+pub spec fn is_family_a_year_on(before: Family, after: Family) -> Bool {
+  (growth, turns_frail) = match before.outlook {
+    none => (0, false)
+    some(:birth | :partner) => (1, false)
+    some(:grandparent) => (1, true)
+    some(:leaving | :death) => (-1, false)
+    some(:frailty) => (0, true)
+  }
+
+  after.people == before.people + growth
+    and after.needs_step_free == (before.needs_step_free or turns_frail)
+    and after.age == before.age + 1
+    and after.outlook is none
+}
