@@ -24,6 +24,15 @@ pub type Estate { pub readonly plots: Plots, pub readonly households: List<House
       if i != j { @households[i].address != @households[j].address }
     }
   }
+  // Friendship is mutual, and nobody is their own friend or counts one twice.
+  claim every at, household in @households {
+    every friend in household.friends {
+      Int(friend) != at
+        and household.friends.count_of(friend) == 1
+        and @households.get(Int(friend)) is some(other)
+        and any back in other.friends { Int(back) == at }
+    }
+  }
   // These hold for any change to the estate, including one that's added later.
   claim every method { rules.spares_lived_in_blocks(old self, self) }
   claim every method { rules.loses_nobody(old self, self) }
@@ -38,6 +47,7 @@ fn has_home(plots: Plots, address: Address) -> Bool {
 
 pub fn Estate.new(take plots: Plots, take households: List<Household>) -> Estate {
   require every household in households { has_home(plots, household.address) }
+  require every household in households { household.friends.is_empty() }
   require every i in 0..households.size {
     every j in 0..households.size {
       if i != j { households[i].address != households[j].address }
@@ -50,6 +60,7 @@ pub fn Estate.new(take plots: Plots, take households: List<Household>) -> Estate
 pub fn Estate.befriend(edit self, a: Id, b: Id) {
   require a != b
   claim same_addresses(@households, old @households)
+  claim @households[a].friends.has(b)
 
   @households[a].friends.push_unique(b)
   @households[b].friends.push_unique(a)
