@@ -1,13 +1,14 @@
 // How the rebuilding has turned out, as the header and the closing map report it.
 import ./blocks { is_next_door }
 import ./estate { Estate, Household }
+import ./rules
 
 // These are the percentages that the verdicts go by.
 const some_neighbors = 40
 pub const most_neighbors = 70
 pub const most_suited = 90
 
-pub data Share { count: Int, total: Int }
+pub data Share { count: Size, total: Size }
 
 pub data Tally {
   old_blocks_left: Size,
@@ -25,6 +26,14 @@ pub table Verdict | stars: Size | words: Str {
 }
 
 pub fn of(street: Estate) -> Tally {
+  claim result.old_blocks_left == rules.old_blocks(street.plots)
+  claim result.neighbors.total == rules.old_neighbors(street.households)
+  claim result.neighbors.count == rules.old_neighbors_next_door(street.households)
+  claim result.friendships.total == rules.friendships(street.households)
+  claim result.friendships.count == rules.friendships_in_one_block(street.households)
+  claim result.suited.total == street.households.size
+  claim result.suited.count == rules.well_housed(street)
+
   Tally {
     old_blocks_left: street.old_blocks_left(),
     neighbors: neighbors(street.households),
@@ -37,6 +46,8 @@ pub fn of(street: Estate) -> Tally {
 }
 
 pub fn Tally.verdict(self) -> Verdict {
+  claim result.stars == rules.stars(self)
+
   if @old_blocks_left > 0 { return :unfinished }
   if not @neighbors.reaches(some_neighbors) { return :scattered }
   if not @neighbors.reaches(most_neighbors) { return :mixed }
@@ -45,18 +56,9 @@ pub fn Tally.verdict(self) -> Verdict {
 
 fn Share.reaches(self, percent: Int) -> Bool { 100 * @count >= percent * @total }
 
-spec fn count_pairs(households: [Household], is_counted: fn(Household, Household) -> Bool) -> Int {
-  range_list(0, households.size)
-    .sum(at => households[..at].count(other => is_counted(households[at], other)))
-}
-
 fn neighbors(households: [Household]) -> Share {
-  claim result.total
-    == count_pairs(households, (a, b) => is_next_door(a.first_address, b.first_address))
-  claim result.count == count_pairs(
-    households,
-    (a, b) => is_next_door(a.first_address, b.first_address) and is_next_door(a.address, b.address),
-  )
+  claim result.total == rules.old_neighbors(households)
+  claim result.count == rules.old_neighbors_next_door(households)
 
   var share = Share { count: 0, total: 0 }
   for at, household in households {
@@ -72,6 +74,9 @@ fn neighbors(households: [Household]) -> Share {
 }
 
 fn friendships(street: Estate) -> Share {
+  claim result.total == rules.friendships(street.households)
+  claim result.count == rules.friendships_in_one_block(street.households)
+
   var share = Share { count: 0, total: 0 }
   for id in street.ids() {
     household = street.households[id]

@@ -24,6 +24,28 @@ test "neighbors count again once they're reunited, but new ones never do" {
   expect of(street).neighbors == Share { count: 1, total: 2 }
 }
 
+test "friends count by where they live now" {
+  var street = small_estate()
+  street.move(id_of(street, "Chen"), at(2, 1, :left))
+  expect of(street).friendships == Share { count: 0, total: 2 }
+  street.move(id_of(street, "Diaz"), at(2, 0, :right))
+  expect of(street).friendships == Share { count: 2, total: 2 }
+}
+
+test "a household is ill-housed for want of a bedroom, and for stairs that it can't climb" {
+  var street = small_estate()
+  ruiz = id_of(street, "Ruiz")
+  street.move(ruiz, at(0, 1, :right))
+  street.forecast(id_of(street, "Chen"), :birth)
+  street.pass_year()
+  expect of(street).suited == Share { count: 3, total: 4 }
+
+  while not street.households[ruiz].family.can_undergo(:frailty) { street.pass_year() }
+  street.forecast(ruiz, :frailty)
+  street.pass_year()
+  expect street.hardship(ruiz) == :stairs and of(street).suited == Share { count: 2, total: 4 }
+}
+
 fn verdict_for(old_blocks_left: Size, neighbors: Int, suited: Int) -> Verdict {
   Tally {
     old_blocks_left,
