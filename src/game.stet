@@ -5,6 +5,7 @@ import ./designs { Design }
 import ./estate { Estate, Id }
 import ./families { Change }
 import ./opening
+import ./rules
 
 pub const last_year = 15
 const changes_each_year = 3
@@ -27,6 +28,10 @@ pub type Game {
   rng: Rng,
 }
   claim 1 <= @year <= last_year
+  // The estate's own methods keep these rules. Here they stop it from being swapped for another.
+  claim every method { rules.spares_lived_in_blocks(old @estate, @estate) }
+  claim every method { rules.loses_nobody(old @estate, @estate) }
+  claim every method { rules.moves_only_the_willing(old @estate, @estate) }
 
 pub fn Game.new(seed: u32) -> Game {
   var rng = random.new(seed)
@@ -36,6 +41,10 @@ pub fn Game.new(seed: u32) -> Game {
 }
 
 pub fn Game.move(edit self, id: Id, to: Address) {
+  require Int(id) < @estate.households.size
+  claim succeeds == rules.accepts(old @estate, (old @estate).households[id], to)
+  claim if succeeds { @estate.households[id].address == to } else { identical(self, old self) }
+
   from = @estate.households[id].address
   @estate.move(id, to)
   if edit @chains.first_where(chain => chain.vacancy == to) is some(chain) {
@@ -60,6 +69,11 @@ pub fn Game.build(edit self, plot: PlotNumber, design: Design) {
 }
 
 pub fn Game.demolish(edit self, plot: PlotNumber) {
+  spec is_empty = (old @estate).households.all(household => household.address.plot != plot)
+
+  claim succeeds == (is_empty and (old @estate).plots[plot] is :standing(_))
+  claim if succeeds { @estate.plots[plot] is :falling(_) } else { identical(self, old self) }
+
   @estate.demolish(plot)
   for edit chain in @chains {
     if chain.vacancy?.plot == plot { chain.vacancy = none }
@@ -69,6 +83,11 @@ pub fn Game.demolish(edit self, plot: PlotNumber) {
 // Goes on to the next year, or ends the game if this was the last. Nothing is forecast in the last
 // year, so no family changes when it's too late to help them.
 pub fn Game.end_year(edit self) {
+  claim @year == min(old @year + 1, 15) and @is_over == (old @is_over or old @year == 15)
+  claim every plot in 0..blocks.plot_count {
+    rules.is_plot_a_year_on((old @estate).plots[plot], @estate.plots[plot])
+  }
+
   @news = coming_news(@estate)
   @estate.pass_year()
   if @year == last_year {
@@ -82,6 +101,9 @@ pub fn Game.end_year(edit self) {
 
 // Ends the game early. Returns false if an old block is still there.
 pub fn Game.finish(edit self) -> Bool {
+  claim result == (rules.old_blocks(@estate.plots) == 0)
+  claim identical(self, Game { ..old self, is_over: old @is_over or result })
+
   if @estate.old_blocks_left() > 0 { return false }
   @is_over = true
   true
