@@ -100,6 +100,9 @@ pub fn Estate.home_of(self, id: Id) -> Home {
 
 // Says what's wrong with the home that a household has now. A family can outgrow its home.
 pub fn Estate.hardship(self, id: Id) -> Shortfall? {
+  claim (result is none)
+    == rules.meets_needs(@plots, @households[id].family, @households[id].address)
+
   @households[id].family.shortfall(@home_of(id))
 }
 

@@ -9,6 +9,7 @@ import ./game { Game }
 import ./tally
 
 const tries_for_each_block = 10
+const careless_moves = 6
 
 // Plays the same estate again, with other designs, until it wins.
 pub fn winning_game(seed: u32, attempts: Int) -> Game? {
@@ -21,9 +22,22 @@ pub fn winning_game(seed: u32, attempts: Int) -> Game? {
   none
 }
 
-fn play(seed: u32, edit rng: Rng) -> Game {
+// Plays until `year`, and then makes a few careless moves. That leaves old blocks and new ones,
+// parted friends and ill-housed families, for other tests to look at.
+pub fn game_in(seed: u32, year: Int) -> Game {
+  var rng = random.new(seed)
+  var current = play(seed, edit rng, until: year)
+  while current.year < year { current.end_year() }
+  for id in rng.sample(current.estate.ids(), careless_moves) {
+    if rng.choice(current.estate.choices(id)) is some(address) { current.move(id, address) }
+  }
+
+  current
+}
+
+fn play(seed: u32, edit rng: Rng, until: Int? = none) -> Game {
   var current = Game.new(seed)
-  while not current.is_over {
+  while not current.is_over and current.year != until {
     while best_clearance(current, edit rng) is some(cleared) { current = cleared }
     relieve_hardship(edit current)
     if current.estate.old_blocks_left() == 0 { break }

@@ -1,0 +1,108 @@
+// Reads the closing map and the header of many different games, and sets them beside the tally
+// and the estate, which are proved.
+import ./blocks { Address }
+import ./estate { Estate, Id }
+import ./planner
+import ./screens { Screen }
+
+type Year = Int where 1 <= it <= 15
+
+// The player stops working in `year`, and lets the funding run out.
+fn ended(seed: u32, year: Year) -> App {
+  var played = planner.game_in(seed, year)
+  while not played.is_over { played.end_year() }
+  App { ..App.new(seed), game: played }
+}
+
+// Returns the two numbers on a bar, once it has checked that the bar is drawn to them.
+fn read_bar(screen: Screen, row: Int, caption: Str) -> Share {
+  line = screen.row(row)
+  [count, total] = screens.numbers(line) else panic("not a bar: {line}")
+  expect line.contains("{count} of {total} {caption}")
+  expect line.count("━") == 20 * count / total
+  Share { count, total }
+}
+
+fn expect_true_report(screen: Screen, street: Estate) {
+  truth = tally.of(street)
+  expect read_bar(screen, 16, "pairs of old neighbors still live next door") == truth.neighbors
+  expect read_bar(screen, 17, "pairs of friends share a block") == truth.friendships
+  expect read_bar(screen, 18, "households have a home that suits them") == truth.suited
+  expect read_bar(screen, 19, "old blocks are gone")
+    == Share { count: 6 - truth.old_blocks_left, total: 6 }
+
+  (title, verdict) = (screen.row(15), truth.verdict())
+  expect title.count("★") == verdict.stars and title.count("☆") == 3 - verdict.stars
+  expect title.contains(verdict.words)
+}
+
+// Returns whatever is drawn in the wall or the floor between two homes that are next door.
+fn mark_between(screen: Screen, a: Address, b: Address) -> Text {
+  (first, second) = (screens.door(a), screens.door(b))
+  if a.floor == b.floor { return screen.at(min(first.0, second.0) + 4, first.1, 1) }
+  screen.at(first.0 + 2, max(first.1, second.1) - 1, 1)
+}
+
+fn expect_true_map(screen: Screen, street: Estate) {
+  map = List.filled_by(14, row => screen.row(row + 1)).join("")
+  var ties = 0
+  for id: Id, household in street.households {
+    (column, row) = screens.door(household.address)
+    expect screen.at(column, row, 4).trim() == household.family.name
+    expect map.count(household.family.name) == 1
+
+    rooms = screen.at(column, row + 1, 4)
+    expect (rooms.contains("!") or rooms.contains("✗")) == (street.hardship(id) is not none)
+
+    for other in street.households[..Int(id)] {
+      if not blocks.is_next_door(household.address, other.address) { continue }
+      mark = mark_between(screen, household.address, other.address)
+      were_neighbors = blocks.is_next_door(household.first_address, other.first_address)
+      expect (mark is "●" | "♥") == were_neighbors
+      expect (mark is "♡" | "♥") == other.friends.has(id)
+      if mark is "●" | "♥" | "♡" { ties += 1 }
+    }
+  }
+
+  expect map.count("●") + map.count("♥") + map.count("♡") == ties
+}
+
+test "the closing map and its report are true" (seed: u32, year: Year) {
+  set_time_limit(120s)
+  state = ended(seed, year)
+  screen = screens.of(state)
+  expect_true_report(screen, state.game.estate)
+  expect_true_map(screen, state.game.estate)
+}
+
+test "they're true of games that were won, and Tab shows the first year beside the same report" {
+  set_time_limit(120s)
+  seed = u32(each(0..6))
+  won = planner.winning_game(seed, 200) else panic("estate {seed} can be won")
+  var state = App { ..App.new(seed), game: won }
+  now = screens.press(edit state, "f")
+  expect state.game.is_over
+  expect_true_report(now, won.estate)
+  expect_true_map(now, won.estate)
+
+  then = screens.press(edit state, "\t")
+  expect_true_report(then, won.estate)
+  expect_true_map(then, Game.new(seed).estate)
+}
+
+test "the header and the street are true during a game" (seed: u32, year: Year) {
+  set_time_limit(120s)
+  played = planner.game_in(seed, year)
+  street = played.estate
+  screen = screens.of(App { ..App.new(seed), game: played })
+  expect_true_map(screen, street)
+
+  truth = tally.of(street)
+  expect screen.row(0).trim()
+    == [
+      "Year {year} of 15",
+      "Old blocks {truth.old_blocks_left}",
+      "Old neighbors next door {truth.neighbors.count}/{truth.neighbors.total}",
+      "Ill-housed {34 - truth.suited.count}",
+    ].join("    ")
+}

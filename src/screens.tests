@@ -1,0 +1,32 @@
+// Reads an 80 by 24 screen as a player would, for tests that set what it says beside the rules.
+import extra/term_ui as ui
+import ./app { App }
+import ./blocks { Address }
+import ./view
+
+pub type Screen { rows: List<List<Char>> }
+
+pub fn press(edit state: App, keys: Str) -> Screen {
+  var session = ui.Session.new((80, 24))
+  session.send_keys(keys, uses_alt: false)
+  frame = session.render((edit provider) => with ui.View = edit provider { view.show(edit state) })
+  Screen { rows: frame.text().lines().map(line => line.pad_end(80).char_list()) }
+}
+
+pub fn of(take state: App) -> Screen { press(edit state, "") }
+
+pub fn Screen.at(self, column: Int, row: Int, width: Size) -> Text {
+  @rows[row][column..column + width].map(char => "{char}").join("")
+}
+
+pub fn Screen.row(self, row: Int) -> Text { @at(0, row, 80) }
+
+// Returns the whole numbers in a text, in order.
+pub fn numbers(text: Str) -> List<Int> {
+  text.bytes.split_where(byte => not byte.is_digit()).filter_map(digits => digits.to_int())
+}
+
+// The column and the row where a household's name begins. Its bedrooms are on the row below.
+pub fn door(address: Address) -> (Int, Int) {
+  (2 + 11 * address.plot + 5 * Int(address.side), 11 - 3 * address.floor)
+}
