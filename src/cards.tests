@@ -1,0 +1,168 @@
+// Reads the cards in the middle of many different games. What a household would accept, its
+// favorite and its nearness to friends are proved, so these check that the cards pass them on.
+import random
+import ./blocks
+import ./estate { Household }
+import ./planner
+import ./screens { Screen }
+
+type Year = Int where 1 <= it <= 15
+
+fn app_in(seed: u32, year: Year) -> App {
+  App { ..App.new(seed), game: planner.game_in(seed, year) }
+}
+
+fn pairing(state: App, anchor: Address, cursor: Address) -> App {
+  App { ..state, mode: :pairing(anchor), cursor }
+}
+
+// The left card's lines are joined, so it doesn't matter where they wrap.
+fn left_card(screen: Screen) -> Text {
+  List.filled_by(lines, line => copy screen.at(2, 16 + line, 40).trim()).join(" ").trim()
+}
+
+fn some_households(street: Estate, seed: u32) -> List<Id> {
+  var rng = random.new(seed)
+  rng.sample(street.ids(), 4)
+}
+
+fn name_of(street: Estate, place: Address) -> Text {
+  :standing(block) = street.plots[place.plot] else panic("no block stands there")
+  "{block.name} {2 * place.floor + if place.side is :left { 1 } else { 2 }}"
+}
+
+fn friends_seen_from(street: Estate, resident: Household, place: Address) -> Text {
+  if resident.friends.is_empty() { return "They keep to themselves." }
+
+  var groups = List<Text>()
+  for (points, phrase) in [(3, "next door"), (2, "same block"), (1, "next block"), (0, "far off")] {
+    names = resident.friends
+      .map(friend => street.households[friend])
+      .filter(friend => blocks.nearness(place, friend.address).points == points)
+      .map(friend => friend.family.name)
+    if not names.is_empty() { groups.push("{names.join(", ")} {phrase}") }
+  }
+
+  "Friends: {groups.join("; ")}."
+}
+
+fn answer_to(street: Estate, id: Id, to: Address) -> Text {
+  family = street.households[id].family
+  home = street.home(to) else panic("only homes are offered")
+  if family.people > 2 * home.bedrooms {
+    return "{family.name} needs {(family.people + 1) / 2} bedrooms."
+  }
+
+  if family.needs_step_free and not home.is_step_free {
+    return "{family.name} can't climb the stairs."
+  }
+
+  choices = street.choices(id)
+  if not choices.has(to) { return "{family.name} won't move away from friends." }
+  if to == choices[0] { return "Yes, it's their favorite free home." }
+  "Yes, though they'd prefer {name_of(street, choices[0])}."
+}
+
+test "a household's card tells of the home that it has now" (seed: u32, year: Year) {
+  set_time_limit(120s)
+  state = app_in(seed, year)
+  street = state.game.estate
+  for id, resident in street.households {
+    screen = screens.of(App { ..state, cursor: resident.address })
+    card = left_card(screen)
+    (family, home) = (resident.family, street.home_of(Id.at(street.households, id)))
+    expect screen.row(15).contains("{family.name}, at {name_of(street, resident.address)} ")
+    expect screens.numbers(card) == [family.people, (family.people + 1) / 2, home.bedrooms]
+    expect card.contains("no stairs") == family.needs_step_free
+    expect card.contains("step-free") == home.is_step_free
+    expect (card.contains("(too small)") or card.contains("(can't climb)"))
+      == (family.shortfall(home) is not none)
+    expect card.contains("Soon: ") == (family.outlook is not none)
+    expect card.ends_with(friends_seen_from(street, resident, resident.address))
+  }
+}
+
+test "a move's card tells of the home on offer, and Enter does just what it says" (
+  seed: u32,
+  year: Year,
+) {
+  set_time_limit(120s)
+  start = app_in(seed, year)
+  street = start.game.estate
+  for id in some_households(street, seed) {
+    mover = street.households[id]
+    for to in street.empty_homes() {
+      // The player can begin from either end.
+      for (anchor, cursor) in [(mover.address, to), (to, mover.address)] {
+        var state = pairing(start, anchor, cursor)
+        screen = screens.of(state)
+        answer = answer_to(street, id, to)
+        expect screen.row(15).contains(
+          "{mover.family.name}: {name_of(street, mover.address)} → {name_of(street, to)} "
+        )
+        expect left_card(screen).contains(answer)
+        expect left_card(screen).ends_with(friends_seen_from(street, mover, to))
+
+        _ = screens.press(edit state, "\r")
+        var expected = copy street.households
+        if answer.starts_with("Yes") { expected[Int(id)].address = to }
+        expect state.game.estate.households == expected
+      }
+    }
+  }
+}
+
+// Reads every page of the list of matches. Each line is for a household and the home on offer.
+fn expect_list(state: App, anchor: Address, moves: [(Id, Address)]) {
+  street = state.game.estate
+  is_of_homes = street.occupant(anchor) is not none
+  for page in moves.chunks(lines) {
+    shown = page.map(((id, to)) => if is_of_homes { to } else { street.households[id].address })
+    screen = screens.of(pairing(state, anchor, shown[0]))
+    expect screen.row(15).contains("({moves.size})")
+
+    for line, (id, to) in page {
+      mover = street.households[id]
+      neighbors = street.households.count(
+        other => blocks.is_next_door(other.first_address, mover.first_address)
+          and blocks.is_next_door(other.address, to)
+      )
+      text = screen.at(46, 16 + line, 32).words().list().join(" ")
+      expect text.starts_with("{mover.family.name} {name_of(street, shown[line])} ")
+      expect text.ends_with(" ♥ {street.company(id, to)} ● {neighbors}")
+    }
+  }
+}
+
+test "a household's list has its favorite first, except that its own old block comes last" (
+  seed: u32,
+  year: Year,
+) {
+  set_time_limit(120s)
+  state = app_in(seed, year)
+  street = state.game.estate
+  for id in some_households(street, seed) {
+    from = street.households[id].address
+    last = street.choices(id).filter(to => street.home_of(id).is_old and to.plot == from.plot)
+    homes = street.choices(id).filter(to => not last.has(to)) + last
+    expect_list(state, from, homes.map(to => (id, to)))
+  }
+}
+
+test "a home's list has those nearest their friends first, and whoever left it last" (
+  seed: u32,
+  year: Year,
+) {
+  set_time_limit(120s)
+  state = app_in(seed, year)
+  street = state.game.estate
+  for to in street.empty_homes() {
+    takers = street.takers(to)
+    expect takers.map(id => -street.company(id, to)).is_sorted()
+    expect left_card(screens.of(App { ..state, cursor: to }))
+      .contains("{takers.size.with_noun("household", "households")} would take it.")
+
+    last = takers.filter(id => id == state.game.chain_to(to)?.movers.last())
+    expect_list(state, to, (takers.filter(id => not last.has(id)) + last).map(id => (id, to)))
+  }
+}
