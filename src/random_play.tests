@@ -3,6 +3,8 @@ import random
 import extra/term_ui as ui
 import ./app { App }
 import ./estate { Estate }
+import ./game { Game }
+import ./planner
 import ./view
 
 fn expect_rules_kept(before: Estate, after: Estate, is_one_move: Bool) {
@@ -40,4 +42,48 @@ test "no keys break a rule, panic or overflow the screen" (seed: u32, is_large: 
     )
     expect not frame.text().contains("…") or frame.text().contains("Chain of")
   }
+}
+
+type Year = Int where 1 <= it <= 15
+
+// Keys pressed at random seldom get a block emptied, so this begins partway through a game.
+test "later in a game, the keys keep the rules and undo retraces every step" (
+  seed: u32,
+  year: Year,
+) {
+  set_time_limit(120s)
+  var rng = random.new(seed), state = App { ..App.new(seed), game: planner.game_in(seed, year) }
+  var session = ui.Session.new((80, 24)), earlier = List<Game>()
+  _ = session.render((edit provider) => with ui.View = edit provider { view.show(edit state) })
+  for _ in 0..60 {
+    before = copy state.game
+    event = rng.choice(session.active_events()) else panic("some key is always live")
+    if event is :key(:char('q' | 'r' | 'e'), _) { continue }  // These leave the game.
+    session.send_event(event)
+    frame =
+      session.render((edit provider) => with ui.View = edit provider { view.show(edit state) })
+    expect not frame.text().contains("…") or frame.text().contains("Chain of")
+
+    is_undo = event is :key(:char('u'), _)
+    expect_rules_kept(before.estate, state.game.estate, is_one_move: not is_undo)
+    if is_undo {
+      expect is_same(state.game, earlier.pop() else before)
+    } else if not is_same(state.game, before) {
+      earlier.push(before)
+    }
+  }
+
+  while earlier.pop() is some(expected) {
+    state.undo()
+    expect is_same(state.game, expected)
+  }
+
+  expect state.past.is_empty()
+}
+
+fn is_same(a: Game, b: Game) -> Bool {
+  a.estate == b.estate
+    and (a.year, a.is_over) == (b.year, b.is_over)
+    and a.news == b.news
+    and a.chains == b.chains
 }
