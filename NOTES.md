@@ -35,6 +35,8 @@
 - Demolition takes a year, and counts if it begins in the last one. An empty new block can be
   demolished too.
 - Moves are free and take no time, and any number of plots can be worked on at once.
+- Between two homes that are as near its friends, a household prefers a new one, and then the
+  smaller.
 - In a household's list of homes, those in its own old block come last, even if one is its favorite.
 - With an old block left there are no stars. Otherwise, fewer than 40% of old neighbors next door
   earns one, and anything from there to the three-star mark earns two.

@@ -158,7 +158,9 @@ test "a home's list has those nearest their friends first, and whoever left it l
   street = state.game.estate
   for to in street.empty_homes() {
     takers = street.takers(to)
-    expect takers.map(id => -street.company(id, to)).is_sorted()
+    expect takers
+      .map(id => (-street.company(id, to), -street.old_neighbors_near(id, to).size))
+      .is_sorted()
     expect left_card(screens.of(App { ..state, cursor: to }))
       .contains("{takers.size.with_noun("household", "households")} would take it.")
 

@@ -39,6 +39,15 @@ test "with no friend near, it prefers a new home, and then the smaller" {
   expect street.choices(id_of(street, "Khan")) == [at(2, 0, :right), at(2, 1, :left)]
 }
 
+test "a new home comes before an old one, even if the old one is a closer fit" {
+  var street = small_estate()
+  street.move(id_of(street, "Chen"), at(2, 1, :left))
+  street.build(1, :family_house, "Iris")
+  street.pass_year()
+  choices = street.choices(id_of(street, "Khan"))
+  expect choices.size == 6 and choices[0] == at(2, 0, :right) and choices[5] == at(0, 0, :right)
+}
+
 test "a settled household won't leave its friends, but one in an old block will" {
   var street = small_estate()
   street.move(id_of(street, "Diaz"), at(2, 0, :right))

@@ -39,6 +39,23 @@ test "demolition ends the chains in a block, and the news tells of the works" {
   expect game.finish() and game.is_over
 }
 
+test "spare ground can always be built on, and no two blocks share a name" {
+  var game = small_game()
+  for plot in [1, 3, 4, 5, 6] { game.build(plot, :walk_up) }
+  game.end_year()
+  for name in ["Diaz", "Chen", "Khan"] {
+    id = id_of(game.estate, name)
+    game.move(id, game.estate.choices(id).first_where(home => home.plot != 0) else panic("no home"))
+  }
+
+  game.demolish(0)
+  game.end_year()
+  game.build(0, :tower)
+  expect Set.of(game.estate.plots.filter_map(plot => plot.block()).map(block => block.name)).size
+    == 7
+  expect game.build(0, :tower) fails :not_spare
+}
+
 test "families change just as was forecast, and the funding runs out" (seed: u32) {
   var game = Game.new(seed)
   for _ in 1..last_year {

@@ -15,6 +15,10 @@ test "everyone starts with their own name, in a home that suits them" (seed: u32
   expect street.ids().all(id => street.hardship(id) is none)
 }
 
+test "the old neighbors are those who are next door in year 1" (seed: u32) {
+  expect estate_for(seed).households.all(household => household.first_address == household.address)
+}
+
 test "friendship is mutual" (seed: u32) {
   street = estate_for(seed)
   for id in street.ids() {

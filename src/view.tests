@@ -108,6 +108,12 @@ test "the wrecking ball waits until a block is empty" {
   expect screen_after(gorse_emptied + "dn").contains("Old blocks 5")
 }
 
+test "an empty new block can be demolished too" {
+  expect screen_after("b1nd").contains("Holly, coming down")
+  expect screen_after("b1ndn").contains("▸ spare ◂")
+    and screen_after("b1ndn").contains("Old blocks 6")
+}
+
 test "u takes back one action at a time, and the same future follows" {
   expect screen_after("b4nnuuu") == screen_after("")
   expect screen_after("b4nnun") == screen_after("b4nn")
