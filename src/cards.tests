@@ -75,8 +75,10 @@ test "a household's card tells of the home that it has now" (seed: u32, year: Ye
     expect screens.numbers(card) == [family.people, (family.people + 1) / 2, home.bedrooms]
     expect card.contains("no stairs") == family.needs_step_free
     expect card.contains("step-free") == home.is_step_free
-    expect (card.contains("(too small)") or card.contains("(can't climb)"))
-      == (family.shortfall(home) is not none)
+    is_too_small = family.people > 2 * home.bedrooms
+    expect card.contains("(too small)") == is_too_small
+    expect card.contains("(can't climb)")
+      == (family.needs_step_free and not home.is_step_free and not is_too_small)
     expect card.contains("Soon: ") == (family.outlook is not none)
     expect card.ends_with(friends_seen_from(street, resident, resident.address))
   }
@@ -128,8 +130,9 @@ fn expect_list(state: App, anchor: Address, moves: [(Id, Address)]) {
           and blocks.is_next_door(other.address, to)
       )
       text = screen.at(46, 16 + line, 32).words().list().join(" ")
-      expect text.starts_with("{mover.family.name} {name_of(street, shown[line])} ")
-      expect text.ends_with(" ♥ {street.company(id, to)} ● {neighbors}")
+      rooms = picture.rooms_in_use(mover.family, street.home(to) else panic("it isn't a home"))
+      expect text
+        == "{mover.family.name} {name_of(street, shown[line])} {rooms} ♥ {street.company(id, to)} ● {neighbors}"
     }
   }
 }

@@ -51,6 +51,9 @@ fn expect_true_map(screen: Screen, street: Estate) {
     expect screen.at(column, row, 4).trim() == household.family.name
     expect map.count(household.family.name) == 1
 
+    block = street.plots[household.address.plot].block()
+    expect (screen.at(6 + 11 * household.address.plot, row + 1, 1) == "↕") == block?.has_lift
+
     rooms = screen.at(column, row + 1, 4)
     expect (rooms.contains("!") or rooms.contains("✗")) == (street.hardship(id) is not none)
 
@@ -73,6 +76,17 @@ test "the closing map and its report are true" (seed: u32, year: Year) {
   screen = screens.of(state)
   expect_true_report(screen, state.game.estate)
   expect_true_map(screen, state.game.estate)
+
+  // A household has the color of the block that it began in.
+  for household in state.game.estate.households {
+    expect screen.name_style(household.address).color
+      == palette.origin(household.first_address.plot)
+  }
+
+  lengths = state.game.chains.map(chain => chain.movers.size)
+  if lengths.max() is some(longest) {
+    expect screens.numbers(screen.row(20)) == [lengths.sum(), lengths.size, longest]
+  }
 }
 
 test "they're true of games that were won, and Tab shows the first year beside the same report" {

@@ -39,6 +39,14 @@ test "frailty rules out stairs for good" {
   expect family.people == 1 and family.shortfall(home(1, false)) == :stairs
 }
 
+test "the mark that warns of a change says what it will do" {
+  change = each(Change.all)
+  var family = Family { name: "Diaz", people: 3, age: 50, outlook: change }
+  family.grow_older()
+  growth = ["-1", "", "+1"][family.people - 2]
+  expect change.mark == "{growth}{if family.needs_step_free { "▼" } else { "" }}"
+}
+
 test "no possible change empties a household or outgrows the largest home" {
   var family = Family { name: "Diaz", people: each(1..7), age: each(20, 45, 50, 70, 90) }
   change = each(Change.all)

@@ -1,16 +1,21 @@
 // Reads an 80 by 24 screen as a player would, for tests that set what it says beside the rules.
 import extra/term_ui as ui
+import extra/tui { Style }
 import ./app { App }
 import ./blocks { Address }
 import ./view
 
-pub type Screen { rows: List<List<Char>> }
+pub type Screen { rows: List<List<Char>>, styles: List<List<Style>> }
 
 pub fn press(edit state: App, keys: Str) -> Screen {
   var session = ui.Session.new((80, 24))
   session.send_keys(keys, uses_alt: false)
   frame = session.render((edit provider) => with ui.View = edit provider { view.show(edit state) })
-  Screen { rows: frame.text().lines().map(line => line.pad_end(80).char_list()) }
+  Screen {
+    rows: frame.text().lines().map(line => line.pad_end(80).char_list()),
+    styles: frame.runs()
+      .map(runs => runs.flat_map(run => List.filled(run.text.char_count(), run.style))),
+  }
 }
 
 pub fn of(take state: App) -> Screen { press(edit state, "") }
@@ -20,6 +25,11 @@ pub fn Screen.at(self, column: Int, row: Int, width: Size) -> Text {
 }
 
 pub fn Screen.row(self, row: Int) -> Text { @at(0, row, 80) }
+
+pub fn Screen.name_style(self, address: Address) -> Style {
+  (column, row) = door(address)
+  @styles[row][column]
+}
 
 // Returns the whole numbers in a text, in order.
 pub fn numbers(text: Str) -> List<Int> {

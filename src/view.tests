@@ -1,5 +1,6 @@
 // A Session runs the view with no terminal. These tests play estate 8.
 import ./planner
+import ./screens
 
 fn frame_after(keys: Str, size: (Int, Int) = (80, 24), take state: App = App.new(8)) -> tui.Frame {
   var session = ui.Session.new(size)
@@ -108,6 +109,12 @@ test "the wrecking ball waits until a block is empty" {
   expect screen_after(gorse_emptied + "dn").contains("Old blocks 5")
 }
 
+test "a block isn't called empty while its last household is there" {
+  one_left = gorse_emptied.trim_suffix("h\r\r")
+  expect screen_after(one_left + "d").contains("1 household still lives here.")
+  expect not screen_after(one_left + each("", "k")).contains("is empty")
+}
+
 test "an empty new block can be demolished too" {
   expect screen_after("b1nd").contains("Holly, coming down")
   expect screen_after("b1ndn").contains("▸ spare ◂")
@@ -186,4 +193,55 @@ test "q asks first, if there's a game to lose" {
   expect quits(each("q", "?q", "\t\rq", "b1qy"))
   expect not quits(each("b1q", "b1qny"))
   expect screen_after("b1qn") == screen_after("b1")
+}
+
+type Year = Int where 1 <= it <= 15
+
+test "the designs are set beside what those in each old block need now" (seed: u32, year: Year) {
+  set_time_limit(120s)
+  played = planner.game_in(seed, year)
+  state = App { ..App.new(seed), game: played, mode: :choosing_design }
+  screen = frame_after("", state: state).text()
+  for number, plot in played.estate.plots {
+    :standing(block) = plot else continue
+    if not block.is_old { continue }
+
+    (_, some(rest)) = screen.cut_text("│   {block.name.pad_end(7)}") else panic("no {block.name}")
+    needs = played.estate.households
+      .filter(household => household.address.plot == number)
+      .map(household => {
+        family = household.family
+        "▮".repeat((family.people + 1) / 2) + if family.needs_step_free { "▼" } else { "" }
+      })
+
+    expect rest.cut_text("│").0.words().map(word => "{word}").sorted() == needs.sorted()
+  }
+}
+
+test "a mover's friends and old neighbors stand out, and refused homes fade" (
+  seed: u32,
+  year: Year,
+) {
+  set_time_limit(120s)
+  played = planner.game_in(seed, year)
+  street = played.estate
+  id = street.ids()[Int(seed) % 34]
+  mover = street.households[id]
+  screen = screens.of(App {
+    ..App.new(seed),
+    game: played,
+    mode: :pairing(mover.address),
+    cursor: mover.address,
+  })
+
+  for other_id: Id, other in street.households {
+    style = screen.name_style(other.address)
+    expect style.underline == mover.friends.has(other_id)
+    expect (style.background != :usual)
+      == (mover.friends.has(other_id) or street.were_neighbors(id, other_id))
+  }
+
+  for home in street.empty_homes() {
+    expect (screen.name_style(home) == palette.good) == street.choices(id).has(home)
+  }
 }
