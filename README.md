@@ -37,18 +37,37 @@ need every old block gone, 70% of old neighbors next door, and 90% of households
 suits them. Games aren't saved.
 
 ## What's proved
-- Demolition begins only on an empty block, and an empty one that's standing can always be demolished.
-- Every household has one address, in a block that's standing, and no apartment holds two. For the
-  opening estate, that's checked as it's made.
+The claims use src/rules.stet, which states the rules without calling the code that it judges.
+
+- Demolition begins only on an empty block, and an empty one that's standing can always be
+  demolished. No step of a game alters a block that anyone lives in.
+- Every household has one address, in a block that's standing, and no apartment holds two.
 - A move changes one household's address and nothing else on the estate. Building, demolition and
   the passing years move nobody and lose nobody.
 - A household moves only to a free home with enough bedrooms and no stairs that it can't climb. It
   accepts every such home, unless it's settled in a new one and would be less near its friends.
-- Its favorite is the one nearest its friends, of all that it would accept. The measure of nearness,
-  here and above, is only tested.
-- The count of old neighbors who are still next door is exact. Drawing it is only tested.
+- Nearness counts every friend once: 3 next door, 2 elsewhere in the block and 1 in the next block.
+  A household's favorite is the nearest of all the homes that it would accept. A free home's takers
+  are exactly those who'd accept it. Friendship is mutual.
+- Only a lift house and a tower have a lift. They take two years to build, the other designs take
+  one, and so does a demolition. The funding runs out after year 15, and the game can be finished
+  sooner exactly when the old blocks are gone.
+- A family's size and its need for a step-free home change just as was forecast when a year passes.
+- The counts of old neighbors still next door, friends who share a block, well-housed households
+  and old blocks are exact, and the stars follow from them.
+
+The proofs stop at the game's state. They don't cover what the screen shows of it, which action a
+key leads to, or undo, which puts back an earlier game. They don't say that nothing panics.
+
+## What's checked as it runs
+The opening estate is checked as it's made, for one real address each and no shared apartment. A
+forecast is checked to be a change that the family can undergo.
 
 ## What's only tested
-The screen and the keys, undo, how families change, building times, chains, and the other scores. A
-plain automatic player shows that estates 0 to 19 can be finished in time, and test/run.stet plays a
-three-star game on the built program.
+- The screen. Tests read the closing map, the header, the cards and the lists of matches in many
+  generated games, and compare them with the proved answers.
+- The keys and undo, by examples and by pressing keys at random, early and late in a game.
+- Each design's bedrooms, the order of homes that are equally near, the order of takers, and chains.
+- The opening estate, which families change, and that the player can't alter that.
+- That the game can be won. A plain automatic player finishes estates 0 to 19 in time, and
+  test/run.stet plays a three-star game on the built program.
