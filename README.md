@@ -49,9 +49,9 @@ The claims use src/rules.stet, which states the rules without calling the code t
 - Nearness counts every friend once: 3 next door, 2 elsewhere in the block and 1 in the next block.
   A household's favorite is the nearest of all the homes that it would accept. A free home's takers
   are exactly those who'd accept it. Friendship is mutual.
-- Only a lift house and a tower have a lift. They take two years to build, the other designs take
-  one, and so does a demolition. The funding runs out after year 15, and the game can be finished
-  sooner exactly when the old blocks are gone.
+- A lift house and a tower have a lift, and take two years to build. The other designs have none,
+  and take one year, as a demolition does. The funding runs out after year 15, and the game can be
+  finished sooner exactly when the old blocks are gone.
 - A family's size and its need for a step-free home change just as was forecast when a year passes.
 - The counts of old neighbors still next door, friends who share a block, well-housed households
   and old blocks are exact, and the stars follow from them.

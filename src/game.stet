@@ -61,6 +61,13 @@ pub fn Game.chain_to(self, address: Address) -> Chain? {
 }
 
 pub fn Game.build(edit self, plot: PlotNumber, design: Design) {
+  claim @estate.households == old @estate.households
+  claim if succeeds {
+    @estate.plots[plot] is :rising(block, years)
+      and rules.is_built_to(block, design)
+      and years == rules.years_to_build(design)
+  }
+
   taken = @estate.plots.filter_map(site => site.block()).map(block => block.name)
   name = new_block_names.first_where(name => taken.all(other => other != name))
     else fail estate.Obstacle.not_spare
@@ -73,6 +80,7 @@ pub fn Game.demolish(edit self, plot: PlotNumber) {
 
   claim succeeds == (is_empty and (old @estate).plots[plot] is :standing(_))
   claim if succeeds { @estate.plots[plot] is :falling(_) } else { identical(self, old self) }
+  claim @estate.households == old @estate.households
 
   @estate.demolish(plot)
   for edit chain in @chains {
@@ -86,6 +94,13 @@ pub fn Game.end_year(edit self) {
   claim @year == min(old @year + 1, 15) and @is_over == (old @is_over or old @year == 15)
   claim every plot in 0..blocks.plot_count {
     rules.is_plot_a_year_on((old @estate).plots[plot], @estate.plots[plot])
+  }
+
+  // The coming year's forecasts are made here too, so they're left out.
+  claim every at, was in old @estate.households {
+    now = @estate.households[at]
+    now.address == was.address
+      and rules.is_family_a_year_on(was.family, families.Family { ..now.family, outlook: none })
   }
 
   @news = coming_news(@estate)
