@@ -195,6 +195,21 @@ test "q asks first, if there's a game to lose" {
   expect screen_after("b1qn") == screen_after("b1")
 }
 
+test "q asks first in a window that has become too small, too" {
+  var state = App.new(8), session = ui.Session.new((80, 24))
+  session.send_keys("b1")
+  _ = session.render((edit provider) => with ui.View = edit provider { show(edit state) })
+  session.resize(each((79, 24), (80, 23), (30, 6)))
+  session.send_keys("q")
+  asked = session.render((edit provider) => with ui.View = edit provider { show(edit state) })
+  expect not session.has_quit() and asked.text().contains("y quit  n keep playing")
+
+  answer = each("y", "n")
+  session.send_keys(answer)
+  _ = session.render((edit provider) => with ui.View = edit provider { show(edit state) })
+  expect session.has_quit() == (answer == "y")
+}
+
 type Year = Int where 1 <= it <= 15
 
 test "the designs are set beside what those in each old block need now" (seed: u32, year: Year) {
