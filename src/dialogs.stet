@@ -48,10 +48,10 @@ pub fn help(edit state: App) {
   )
 }
 
-// There's nothing to lose until the player has done something.
+// There's nothing to lose until the player has done something, or once the game is over.
 pub fn ask_to_quit(edit state: App) {
   state.cancel()
-  if state.past.is_empty() { ui.quit() } else { state.mode = :quitting }
+  if state.past.is_empty() or state.game.is_over { ui.quit() } else { state.mode = :quitting }
 }
 
 pub fn confirm_quit(edit state: App) {

@@ -25,10 +25,7 @@ const extra_sky = 4
 pub fn show(edit state: App) {
   ui.with_size((columns, rows) => {
     if columns < min_columns or rows < min_rows {
-      ui.text(
-        "The estate needs a terminal of {min_columns} by {min_rows}. Enlarge this one, or press q to quit."
-      )
-      if ui.is_pressed(:char('q')) { ui.quit() }
+      ask_for_room(edit state)
     } else {
       street_rows = picture.min_rows + min(rows - min_rows, extra_sky)
       if state.game.is_over {
@@ -38,6 +35,14 @@ pub fn show(edit state: App) {
       }
     }
   })
+}
+
+fn ask_for_room(edit state: App) {
+  ui.text(
+    "The estate needs a terminal of {min_columns} by {min_rows}. Enlarge this one, or press q to quit."
+  )
+  if state.mode is :quitting { return dialogs.confirm_quit(edit state) }
+  if ui.is_pressed(:char('q')) { dialogs.ask_to_quit(edit state) }
 }
 
 fn play(edit state: App, street_rows: Size) {

@@ -210,6 +210,14 @@ test "q asks first in a window that has become too small, too" {
   expect session.has_quit() == (answer == "y")
 }
 
+test "q quits a small window at once, before a game has begun or after it has ended" {
+  var state = App.new(8), session = ui.Session.new((79, 24))
+  _ = screens.press(edit state, each("", "n".repeat(15)))
+  session.send_keys("q")
+  _ = session.render((edit provider) => with ui.View = edit provider { show(edit state) })
+  expect session.has_quit()
+}
+
 type Year = Int where 1 <= it <= 15
 
 test "the designs are set beside what those in each old block need now" (seed: u32, year: Year) {
