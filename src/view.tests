@@ -46,6 +46,11 @@ test "Enter carries a chain on with somebody else" {
   expect screen.contains("Chain of 2: Boyd ← ") and not screen.contains("Boyd ← Boyd")
 }
 
+test "a long chain isn't cut off before its open end" {
+  screen = screen_after("\t\t" + "\r\r".repeat(22))
+  expect screen.contains("Chain of 22: ") and screen.contains("← ?") and not screen.contains("…")
+}
+
 test "a household starts at its favorite home, and says so of another" {
   expect screen_after("lllk\r").contains("Yes, it's their favorite free home.")
   expect screen_after("lllk\r\t").contains("Yes, though they'd prefer Cedar 5.")
