@@ -114,6 +114,34 @@ test "a move's card tells of the home on offer, and Enter does just what it says
   }
 }
 
+type ChainLength = Int where 1 <= it <= 120
+
+test "a chain's card accounts for every move, and ends with the latest" (
+  seed: u32,
+  year: Year,
+  length: ChainLength,
+) {
+  set_time_limit(120s)
+  var rng = random.new(seed), state = app_in(seed, year)
+  state.cursor = rng.choice(state.game.estate.empty_homes()) else return
+  for _ in 0..length {
+    id = rng.choice(state.game.estate.takers(state.cursor)) else break
+    from = state.game.estate.households[id].address
+    state.game.move(id, state.cursor)
+    state.cursor = from
+  }
+
+  chain = state.game.chain_to(state.cursor) else return
+  names = chain.movers.map(id => state.game.estate.households[id].family.name)
+  card = left_card(screens.of(state))
+  (_, some(links)) = card.cut_text("Chain of {names.size}: ") else panic("no chain in {card}")
+
+  // The earliest movers may be counted and not named.
+  unnamed = screens.numbers(links).first() else 0
+  expect unnamed < names.size and links.ends_with("{names[unnamed..].join(" ← ")} ← ?")
+  expect links.count("←") == names.size - unnamed + min(unnamed, 1)
+}
+
 // Reads every page of the list of matches. Each line is for a household and the home on offer.
 fn expect_list(state: App, anchor: Address, moves: [(Id, Address)]) {
   street = state.game.estate

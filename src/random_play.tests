@@ -40,7 +40,7 @@ test "no keys break a rule, panic or overflow the screen" (seed: u32, is_large: 
       state.game.estate,
       is_one_move: state.past.size > before.past.size,
     )
-    expect not frame.text().contains("…") or frame.text().contains("Chain of")
+    expect not frame.text().contains("…")
   }
 }
 
@@ -62,7 +62,7 @@ test "later in a game, the keys keep the rules and undo retraces every step" (
     session.send_event(event)
     frame =
       session.render((edit provider) => with ui.View = edit provider { view.show(edit state) })
-    expect not frame.text().contains("…") or frame.text().contains("Chain of")
+    expect not frame.text().contains("…")
 
     is_undo = event is :key(:char('u'), _)
     expect_rules_kept(before.estate, state.game.estate, is_one_move: not is_undo)
