@@ -40,5 +40,6 @@
 - In a household's list of homes, those in its own old block come last, even if one is its favorite.
 - `q` asks before it leaves a game that's under way, whatever the size of the window. Ctrl-C doesn't
   ask, and nor does leaving the closing map.
+- A free home's card names the last ten movers in its chain, and counts the moves before those.
 - With an old block left there are no stars. Otherwise, fewer than 40% of old neighbors next door
   earns one, and anything from there to the three-star mark earns two.

@@ -68,8 +68,7 @@ fn empty_home(state: App, home: Home) {
       "{street.takers(state.cursor).size.with_noun("household", "households")} would take it."
     )
     if state.game.chain_to(state.cursor) is some(chain) {
-      names = chain.movers.map(id => words.name(street, id))
-      ui.text("Chain of {names.size}: {names.join(" ← ")} ← ?", style: palette.machine)
+      ui.text(words.chain(street, chain.movers), style: palette.machine)
     }
   })
 }

@@ -52,6 +52,16 @@ pub fn move(street: Estate, id: Id, from: Address) -> Text {
   "{moved}, which frees {address(street, from)}."
 }
 
+// A free home's card has room for this many names.
+const named_movers = 10
+
+pub fn chain(street: Estate, movers: [Id]) -> Text {
+  unnamed = movers.size - named_movers
+  earlier = if unnamed > 0 { "{unnamed.with_noun("move", "moves")} ← " } else { "" }
+  names = movers.last_items(named_movers).map(id => name(street, id))
+  "Chain of {movers.size}: {earlier}{names.join(" ← ")} ← ?"
+}
+
 pub fn refusal(street: Estate, id: Id, reason: Refusal) -> Text {
   family = street.households[id].family
   match reason {
