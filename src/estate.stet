@@ -183,16 +183,9 @@ pub fn Estate.takers(self, address: Address) -> List<Id> {
 pub fn Estate.move(edit self, id: Id, to: Address) {
   require Int(id) < @households.size
 
-  spec mover = (old self).households[id]
-  claim succeeds == rules.accepts(old self, mover, to)
-  claim if succeeds { @households[id] == Household { ..mover, address: to } }
+  claim succeeds == rules.accepts(old self, (old self).households[id], to)
+  claim if succeeds { rules.is_one_move(old self, self, id, to) }
   claim if fails { identical(self, old self) }
-
-  // Nobody else moves, and nobody is lost.
-  claim @plots == old @plots and @households.size == old @households.size
-  claim every other in 0..@households.size {
-    if other != Int(id) { @households[other] == (old @households)[other] }
-  }
 
   if @refusal(id, to) is some(reason) { fail reason }
   @households[id].address = to
@@ -207,8 +200,7 @@ pub fn Estate.build(edit self, plot: PlotNumber, design: Design, name: Str) {
   }
 
   claim if fails { identical(self, old self) }
-  claim same_plots_except(@plots, old @plots, plot)
-  claim @households == old @households
+  claim rules.changes_only_plot(old self, self, plot)
 
   if @plots[plot] is not :spare { fail Obstacle.not_spare }
   @plots[plot] = :rising(design.block(name), design.years)
@@ -222,9 +214,9 @@ pub fn Estate.demolish(edit self, plot: PlotNumber) {
   spec is_empty = (old @households).all(household => household.address.plot != plot)
 
   claim succeeds == (is_empty and (old @plots)[plot] is :standing(_))
-  claim if succeeds { @plots[plot] is :falling(_) } else { identical(self, old self) }
-  claim same_plots_except(@plots, old @plots, plot)
-  claim @households == old @households
+  claim if succeeds { rules.is_pulled_down((old @plots)[plot], @plots[plot]) }
+  claim if fails { identical(self, old self) }
+  claim rules.changes_only_plot(old self, self, plot)
 
   :standing(block) = @plots[plot] else fail Obstacle.not_standing
   remaining = @households_in(plot)
@@ -254,12 +246,6 @@ pub fn Estate.pass_year(edit self) {
 
 spec fn same_addresses(now: [Household], before: [Household]) -> Bool {
   now.size == before.size and every i in 0..now.size { now[i].address == before[i].address }
-}
-
-spec fn same_plots_except(now: Plots, before: Plots, plot: PlotNumber) -> Bool {
-  every other in 0..plot_count {
-    if other != plot { now[other] == before[other] }
-  }
 }
 
 pub fn Estate.has_works(self) -> Bool { @plots.any(plot => plot is :rising(_, _) | :falling(_)) }

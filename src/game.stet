@@ -32,6 +32,8 @@ pub type Game {
   claim every method { rules.spares_lived_in_blocks(old @estate, @estate) }
   claim every method { rules.loses_nobody(old @estate, @estate) }
   claim every method { rules.moves_only_the_willing(old @estate, @estate) }
+  // Friendships are made with the estate, and last the whole game.
+  claim every method { rules.keeps_friendships(old @estate, @estate) }
 
 pub fn Game.new(seed: u32) -> Game {
   var rng = random.new(seed)
@@ -43,7 +45,8 @@ pub fn Game.new(seed: u32) -> Game {
 pub fn Game.move(edit self, id: Id, to: Address) {
   require Int(id) < @estate.households.size
   claim succeeds == rules.accepts(old @estate, (old @estate).households[id], to)
-  claim if succeeds { @estate.households[id].address == to } else { identical(self, old self) }
+  claim if succeeds { rules.is_one_move(old @estate, @estate, id, to) }
+  claim if succeeds { takes_no_time(old self, self) } else { identical(self, old self) }
 
   from = @estate.households[id].address
   @estate.move(id, to)
@@ -61,12 +64,15 @@ pub fn Game.chain_to(self, address: Address) -> Chain? {
 }
 
 pub fn Game.build(edit self, plot: PlotNumber, design: Design) {
-  claim @estate.households == old @estate.households
+  claim succeeds == ((old @estate).plots[plot] is :spare)
   claim if succeeds {
     @estate.plots[plot] is :rising(block, years)
       and rules.is_built_to(block, design)
       and years == rules.years_to_build(design)
   }
+
+  claim rules.changes_only_plot(old @estate, @estate, plot)
+  claim if succeeds { takes_no_time(old self, self) } else { identical(self, old self) }
 
   taken = @estate.plots.filter_map(site => site.block()).map(block => block.name)
   name = new_block_names.first_where(name => taken.all(other => other != name))
@@ -79,13 +85,22 @@ pub fn Game.demolish(edit self, plot: PlotNumber) {
   spec is_empty = (old @estate).households.all(household => household.address.plot != plot)
 
   claim succeeds == (is_empty and (old @estate).plots[plot] is :standing(_))
-  claim if succeeds { @estate.plots[plot] is :falling(_) } else { identical(self, old self) }
-  claim @estate.households == old @estate.households
+  claim if succeeds {
+    rules.is_pulled_down((old @estate).plots[plot], @estate.plots[plot])
+  }
+
+  claim rules.changes_only_plot(old @estate, @estate, plot)
+  claim if succeeds { takes_no_time(old self, self) } else { identical(self, old self) }
 
   @estate.demolish(plot)
   for edit chain in @chains {
     if chain.vacancy?.plot == plot { chain.vacancy = none }
   }
+}
+
+// The calendar, the news and the draws that are still to come are all as they were.
+spec fn takes_no_time(before: Game, after: Game) -> Bool {
+  identical(after, Game { ..before, estate: after.estate, chains: after.chains })
 }
 
 // Goes on to the next year, or ends the game if this was the last. Nothing is forecast in the last

@@ -1,6 +1,6 @@
 // The rules in NOTES.md, in terms for claims to use. They're written from the notes, and call none
 // of the code that they judge, so that one slip can't change both.
-import ./blocks { Address, Block, Plot }
+import ./blocks { Address, Block, Plot, PlotNumber, plot_count }
 import ./designs { Design }
 import ./estate { Estate, Household, Id, Plots }
 import ./families { Family }
@@ -74,6 +74,32 @@ pub spec fn moves_only_the_willing(before: Estate, after: Estate) -> Bool {
       accepts(before, was, now.address)
     }
   }
+}
+
+pub spec fn keeps_friendships(before: Estate, after: Estate) -> Bool {
+  every at, was in before.households {
+    after.households.get(at) is some(now) and now.friends == was.friends
+  }
+}
+
+// One household has a new address, and nothing else on the estate has changed.
+pub spec fn is_one_move(before: Estate, after: Estate, mover: Id, to: Address) -> Bool {
+  after.plots == before.plots
+    and after.households.size == before.households.size
+    and every at, was in before.households {
+      after.households[at] == if at == Int(mover) { Household { ..was, address: to } } else { was }
+    }
+}
+
+pub spec fn changes_only_plot(before: Estate, after: Estate, plot: PlotNumber) -> Bool {
+  after.households == before.households and every other in 0..plot_count {
+    if other != plot { after.plots[other] == before.plots[other] }
+  }
+}
+
+// It's the same block that's falling, so an old one still counts as old.
+pub spec fn is_pulled_down(before: Plot, after: Plot) -> Bool {
+  before is :standing(block) and after == :falling(block)
 }
 
 pub spec fn is_built_to(block: Block, design: Design) -> Bool {
