@@ -111,6 +111,8 @@ pub fn App.begin_move(edit self) {
 
 // The cursor goes to the home that's been freed, so that the chain can go on from there.
 pub fn App.confirm_move(edit self) {
+  claim is_undoable(old self, self)
+
   (id, to) = @proposal() else return @refuse("A move needs a household and a free home.")
   from = @game.estate.households[id].address
   var next = copy @game
@@ -138,6 +140,8 @@ pub fn App.begin_building(edit self) {
 }
 
 pub fn App.build(edit self, design: Design) {
+  claim is_undoable(old self, self)
+
   @mode = :browsing
   var next = copy @game
   next.build(@cursor.plot, design) catch obstacle { return @refuse(words.obstacle(obstacle)) }
@@ -145,12 +149,16 @@ pub fn App.build(edit self, design: Design) {
 }
 
 pub fn App.demolish(edit self) {
+  claim is_undoable(old self, self)
+
   var next = copy @game
   next.demolish(@cursor.plot) catch obstacle { return @refuse(words.obstacle(obstacle)) }
   @go_on_to(next)
 }
 
 pub fn App.end_year(edit self) {
+  claim is_undoable(old self, self)
+
   var next = copy @game
   next.end_year()
   @go_on_to(next)
@@ -158,6 +166,8 @@ pub fn App.end_year(edit self) {
 }
 
 pub fn App.finish(edit self) {
+  claim is_undoable(old self, self)
+
   var next = copy @game
   if not next.finish() {
     return @refuse("The work isn't finished while an old block is there.")
@@ -167,10 +177,29 @@ pub fn App.finish(edit self) {
 }
 
 pub fn App.undo(edit self) {
+  claim if (old @past).is_empty() {
+    is_same_game(old self, self)
+  } else {
+    is_one_step(self, old self)
+  }
+
   (earlier, cursor) = @past.pop() else return @refuse("There's nothing to undo.")
   @game = earlier
   @shows_opening = false
   @cursor = cursor
+}
+
+spec fn is_same_game(before: App, after: App) -> Bool {
+  identical(after.game, before.game) and identical(after.past, before.past)
+}
+
+// The history has gained the whole of the earlier game, and where the cursor was.
+spec fn is_one_step(earlier: App, later: App) -> Bool {
+  identical(later.past[..], earlier.past + [(earlier.game, earlier.cursor)])
+}
+
+spec fn is_undoable(before: App, after: App) -> Bool {
+  is_same_game(before, after) or is_one_step(before, after)
 }
 
 fn App.go_on_to(edit self, take next: Game) { @past.push((replace(edit @game, next), @cursor)) }
