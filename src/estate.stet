@@ -122,6 +122,7 @@ pub fn Estate.is_settled(self, id: Id) -> Bool { not @home_of(id).is_old and @ha
 pub fn Estate.refusal(self, id: Id, address: Address) -> Refusal? {
   require Int(id) < @households.size
   claim (result is none) == rules.accepts(self, @households[id], address)
+  claim if result is some(reason) { rules.is_true_reason(self, @households[id], address, reason) }
 
   home = @home(address) else return :no_home
   if @occupant(address) is not none { return :occupied }

@@ -2,7 +2,7 @@
 // of the code that they judge, so that one slip can't change both.
 import ./blocks { Address, Block, Plot, PlotNumber, plot_count }
 import ./designs { Design }
-import ./estate { Estate, Household, Id, Plots }
+import ./estate { Estate, Household, Id, Plots, Refusal }
 import ./families { Family }
 import ./tally { Tally }
 
@@ -51,6 +51,21 @@ pub spec fn accepts(street: Estate, mover: Household, to: Address) -> Bool {
   is_free(street, to)
     and meets_needs(street.plots, mover.family, to)
     and not (is_settled(street.plots, mover) and loses_friends)
+}
+
+// A household never gives a false reason for refusing a home, though there may be others too.
+pub spec fn is_true_reason(street: Estate, mover: Household, to: Address, reason: Refusal) -> Bool {
+  :standing(block) = street.plots[to.plot] else return reason is :no_home
+  (left, right) = block.floors.get(to.floor) else return reason is :no_home
+  match reason {
+    :no_home => false
+    :occupied => not is_free(street, to)
+    :unfit(:too_small) => mover.family.people > 2 * if to.side is :left { left } else { right }
+    :unfit(:stairs) => mover.family.needs_step_free and to.floor > 0 and not block.has_lift
+    :settled => is_settled(street.plots, mover)
+      and nearness_to_friends(street.households, mover.friends, to)
+        < nearness_to_friends(street.households, mover.friends, mover.address)
+  }
 }
 
 // A block that anyone lives in is left exactly as it was.
