@@ -5,6 +5,10 @@
   to leave an old block. So a household in an old block, or in a home that no longer suits it,
   accepts any home that meets its needs, and names the one nearest its friends as its favorite. One
   that's settled in a new home that suits it refuses to move farther from its friends.
+- **Should a settled household be willing to move back into an old block?** It is, if it would be as
+  near its friends there. It's then no longer settled, so a second move in the same year can take it
+  to a home that it had just refused. Rule 5 holds only for each move by itself. The alternative is
+  for a settled household to refuse every old home, which would also rule out some chains.
 - **When does the game end?** The spec doesn't say. The funding runs out after 15 years, and the
   player may finish sooner once the six old blocks are down.
 

@@ -34,7 +34,8 @@ It needs a UTF-8 terminal of at least 80 by 24.
 
 After a move the cursor rests on the home that was freed, so Enter carries the chain on. Three stars
 need every old block gone, 70% of old neighbors next door, and 90% of households in a home that
-suits them. Games aren't saved.
+suits them. Games aren't saved. On the closing map, Tab flips to the first year and back, `r` plays
+the same estate again and `e` goes on to the next.
 
 ## What's proved
 The claims use src/rules.stet, which states the rules without calling the code that it judges.
@@ -44,20 +45,25 @@ The claims use src/rules.stet, which states the rules without calling the code t
 - Every household has one address, in a block that's standing, and no apartment holds two.
 - A move changes one household's address and nothing else on the estate. Building, demolition and
   the passing years move nobody and lose nobody.
+- Spare ground can always be built on. Building and demolition change only their own plot. Ordering
+  either, or a move, leaves the year and the forecasts as they were.
 - A household moves only to a free home with enough bedrooms and no stairs that it can't climb. It
   accepts every such home, unless it's settled in a new one and would be less near its friends.
+  Its reason for refusing a home is a true one.
 - Nearness counts every friend once: 3 next door, 2 elsewhere in the block and 1 in the next block.
   A household's favorite is the nearest of all the homes that it would accept. A free home's takers
-  are exactly those who'd accept it. Friendship is mutual.
+  are exactly those who'd accept it. Friendship is mutual, and lasts the whole game.
 - A lift house and a tower have a lift, and take two years to build. The other designs have none,
   and take one year, as a demolition does. The funding runs out after year 15, and the game can be
   finished sooner exactly when the old blocks are gone.
 - A family's size and its need for a step-free home change just as was forecast when a year passes.
 - The counts of old neighbors still next door, friends who share a block, well-housed households
   and old blocks are exact, and the stars follow from them.
+- If a move, a building order, a demolition, a new year or an early finish changes the game, an undo
+  straight afterward puts back the very same game and history as before.
 
-The proofs stop at the game's state. They don't cover what the screen shows of it, which action a
-key leads to, or undo, which puts back an earlier game. They don't say that nothing panics.
+The proofs stop at the game's state and its history. They don't cover what the screen shows, or
+which action a key leads to, with which household and plot. They don't say that nothing panics.
 
 ## What's checked as it runs
 The opening estate is checked as it's made, for one real address each and no shared apartment. A
@@ -66,8 +72,11 @@ forecast is checked to be a change that the family can undergo.
 ## What's only tested
 - The screen. Tests read the closing map, the header, the cards and the lists of matches in many
   generated games, and compare them with the proved answers.
-- The keys and undo, by examples and by pressing keys at random, early and late in a game.
+- The keys, by examples and by pressing them at random, early and late in a game. That includes that
+  `q` asks first, that looking around leaves the history alone, and that nothing can be moved or
+  built once the game is over.
 - Each design's bedrooms, the order of homes that are equally near, the order of takers, and chains.
+- The words of the verdict, and the reason why a demolition is refused.
 - The opening estate, which families change, and that the player can't alter that.
 - That the game can be won. A plain automatic player finishes estates 0 to 19 in time, and
   test/run.stet plays a three-star game on the built program.
