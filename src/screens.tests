@@ -26,6 +26,9 @@ pub fn Screen.at(self, column: Int, row: Int, width: Size) -> Text {
 
 pub fn Screen.row(self, row: Int) -> Text { @at(0, row, 80) }
 
+// This is the line below the cards.
+pub fn Screen.notice(self) -> Text { @row(22).trim() }
+
 pub fn Screen.name_style(self, address: Address) -> Style {
   (column, row) = door(address)
   @styles[row][column]
