@@ -37,6 +37,7 @@ pub type Estate { pub readonly plots: Plots, pub readonly households: List<House
   claim every method { rules.spares_lived_in_blocks(old self, self) }
   claim every method { rules.loses_nobody(old self, self) }
   claim every method { rules.moves_only_the_willing(old self, self) }
+  claim every method { rules.keeps_the_settled(old self, self) }
 
 pub type Refusal = no_home | occupied | unfit(Shortfall) | settled
 pub type Obstacle = not_spare | not_standing | lived_in(households: Size)

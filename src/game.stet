@@ -32,6 +32,7 @@ pub type Game {
   claim every method { rules.spares_lived_in_blocks(old @estate, @estate) }
   claim every method { rules.loses_nobody(old @estate, @estate) }
   claim every method { rules.moves_only_the_willing(old @estate, @estate) }
+  claim every method { rules.keeps_the_settled(old @estate, @estate) }
   // Friendships are made with the estate, and last the whole game.
   claim every method { rules.keeps_friendships(old @estate, @estate) }
 

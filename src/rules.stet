@@ -91,6 +91,20 @@ pub spec fn moves_only_the_willing(before: Estate, after: Estate) -> Bool {
   }
 }
 
+// Only a change in its own needs unsettles a household, and it never moves farther from its
+// friends. This doesn't rely on `accepts`, so that a loophole there can't be one here too.
+pub spec fn keeps_the_settled(before: Estate, after: Estate) -> Bool {
+  every at, was in before.households {
+    if is_settled(before.plots, was) and after.households.get(at) is some(now) {
+      has_new_needs = now.family.people != was.family.people
+        or now.family.needs_step_free != was.family.needs_step_free
+      is_as_near = nearness_to_friends(after.households, was.friends, now.address)
+        >= nearness_to_friends(before.households, was.friends, was.address)
+      (is_settled(after.plots, now) or has_new_needs) and (now.address == was.address or is_as_near)
+    }
+  }
+}
+
 pub spec fn keeps_friendships(before: Estate, after: Estate) -> Bool {
   every at, was in before.households {
     after.households.get(at) is some(now) and now.friends == was.friends
