@@ -5,10 +5,6 @@
   to leave an old block. So a household in an old block, or in a home that no longer suits it,
   accepts any home that meets its needs, and names the one nearest its friends as its favorite. One
   that's settled in a new home that suits it refuses to move farther from its friends.
-- **Should a settled household be willing to move back into an old block?** It is, if it would be as
-  near its friends there. It's then no longer settled, so a second move in the same year can take it
-  to a home that it had just refused. Rule 5 holds only for each move by itself. The alternative is
-  for a settled household to refuse every old home, which would also rule out some chains.
 - **When does the game end?** The spec doesn't say. The funding runs out after 15 years, and the
   player may finish sooner once the six old blocks are down.
 
@@ -17,11 +13,20 @@
 2. Every household has exactly one address, in a block that's standing. Nobody is ever lost.
 3. No apartment holds two households.
 4. Nobody moves into a home with too few bedrooms, or with stairs that they can't climb.
-5. A household's favorite home is the one nearest its friends, and one that's settled is never
-   moved farther from them.
+5. A household's favorite home is the one nearest its friends, of those that it would accept.
 6. The closing map's count of old neighbors is the true one.
+7. No move unsettles a settled household, and no move of its own takes it farther from its friends.
+8. A household's reason for refusing a home is true, and so is the notice that says why it has no
+   home to go to.
+9. Estates 0 to 19 can be cleared in time, and estate 8 can earn three stars.
 
 ## Other rules
+- A household is settled while it's in a new block and its home meets its needs, whatever is
+  forecast. It refuses every home in an old block, and any that's farther from its friends. Undo
+  still takes back the move that settled it.
+- A refusal gives the first reason that applies: bedrooms, stairs, an old block, and then friends.
+- When a settled household has nowhere to go, the notice blames friends if a free new home meets its
+  needs, and the old blocks if only old ones do. Otherwise it says that no free home suits it.
 - Next door means across the landing, or directly above or below. Old neighbors are the pairs who
   were next door in year 1, and they count wherever they're next door again.
 - Nearness to friends is the sum of 3 for each friend next door, 2 for one elsewhere in the block

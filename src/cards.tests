@@ -57,6 +57,10 @@ fn answer_to(street: Estate, id: Id, to: Address) -> Text {
     return "{family.name} can't climb the stairs."
   }
 
+  if home.is_old and not street.home_of(id).is_old and street.hardship(id) is none {
+    return "{family.name} won't go back to an old block."
+  }
+
   choices = street.choices(id)
   if not choices.has(to) { return "{family.name} won't move away from friends." }
   if to == choices[0] { return "Yes, it's their favorite free home." }

@@ -39,7 +39,8 @@ pub type Estate { pub readonly plots: Plots, pub readonly households: List<House
   claim every method { rules.moves_only_the_willing(old self, self) }
   claim every method { rules.keeps_the_settled(old self, self) }
 
-pub type Refusal = no_home | occupied | unfit(Shortfall) | settled
+pub type Refusal = no_home | occupied | unfit(Shortfall) | old_block | farther_from_friends
+pub type Impasse = none_fit | only_old_fit | new_are_farther
 pub type Obstacle = not_spare | not_standing | lived_in(households: Size)
 
 fn has_home(plots: Plots, address: Address) -> Bool {
@@ -116,7 +117,8 @@ pub fn Estate.company(self, id: Id, address: Address) -> Int {
   )
 }
 
-// A household that has a new home which suits it has no reason to leave its friends.
+// A household that has a new home which suits it has no reason to leave its friends, or to go back
+// to an old block.
 pub fn Estate.is_settled(self, id: Id) -> Bool { not @home_of(id).is_old and @hardship(id) is none }
 
 // Says why a household wouldn't move to `address`, or returns none if it would.
@@ -128,11 +130,21 @@ pub fn Estate.refusal(self, id: Id, address: Address) -> Refusal? {
   home = @home(address) else return :no_home
   if @occupant(address) is not none { return :occupied }
   if @households[id].family.shortfall(home) is some(shortfall) { return :unfit(shortfall) }
-  if @is_settled(id) and @company(id, address) < @company(id, @households[id].address) {
-    return :settled
+  if @is_settled(id) {
+    if home.is_old { return :old_block }
+    if @company(id, address) < @company(id, @households[id].address) {
+      return :farther_from_friends
+    }
   }
 
   none
+}
+
+// Says why a household that refuses every free home has nowhere to go.
+pub fn Estate.impasse(self, id: Id) -> Impasse {
+  free = @empty_homes()
+  if free.any(address => @refusal(id, address) == :farther_from_friends) { return :new_are_farther }
+  if free.any(address => @refusal(id, address) == :old_block) { :only_old_fit } else { :none_fit }
 }
 
 // Lists the homes that a household would accept, beginning with its favorite, which is the one

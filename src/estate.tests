@@ -20,8 +20,11 @@ test "a household refuses what isn't an empty home that meets its needs" {
 }
 
 test "a household prefers the home nearest its friends" {
-  street = small_estate()
-  expect street.choices(id_of(street, "Ruiz"))[0] == at(0, 1, :right)
+  var street = small_estate()
+  khan = id_of(street, "Khan")
+  street.befriend(khan, id_of(street, "Diaz"))
+  street.move(id_of(street, "Chen"), at(2, 1, :left))
+  expect street.choices(khan) == [at(0, 0, :right), at(2, 0, :right)]  // The first is old.
 }
 
 test "every friend counts toward how near a home is" {
@@ -52,11 +55,27 @@ test "a settled household won't leave its friends, but one in an old block will"
   var street = small_estate()
   street.move(id_of(street, "Diaz"), at(2, 0, :right))
   ruiz = id_of(street, "Ruiz")
-  expect street.move(ruiz, at(2, 1, :left)) fails :settled
+  expect street.move(ruiz, at(2, 1, :left)) fails :farther_from_friends
   expect street.choices(ruiz) == [at(2, 1, :right)]  // This is still next door to Diaz.
 
   var fresh = small_estate()
   fresh.move(id_of(fresh, "Chen"), at(2, 1, :left))
+}
+
+test "a settled household refuses an old home, even one that's nearer its friends" {
+  var street = small_estate()
+  ruiz = id_of(street, "Ruiz")
+  expect street.company(ruiz, at(0, 1, :right)) > street.company(ruiz, at(2, 0, :left))
+  expect street.move(ruiz, at(0, 1, :right)) fails :old_block
+}
+
+test "a settled household speaks of bedrooms or stairs before an old block" {
+  var street = small_estate()
+  (diaz, khan) = (id_of(street, "Diaz"), id_of(street, "Khan"))
+  street.move(diaz, at(2, 0, :right))
+  street.move(khan, at(2, 1, :left))
+  expect street.refusal(diaz, at(0, 1, :right)) == :unfit(:stairs)
+  expect street.refusal(khan, at(0, 1, :right)) == :unfit(:too_small)
 }
 
 test "a block opens only when its years of building are over" {
@@ -123,7 +142,7 @@ test "a family that outgrows its new home keeps it, but will leave its friends f
   street.build(1, :walk_up, "Iris")
   street.pass_year()
   street.move(chen, at(1, 0, :right))
-  expect street.refusal(chen, at(2, 1, :left)) == :settled
+  expect street.refusal(chen, at(2, 1, :left)) == :farther_from_friends
 
   street.forecast(chen, :birth)
   street.pass_year()

@@ -41,6 +41,10 @@ pub spec fn is_settled(plots: Plots, household: Household) -> Bool {
     and not block.is_old
 }
 
+spec fn is_in_old_block(plots: Plots, address: Address) -> Bool {
+  plots[address.plot] is :standing(block) and block.is_old
+}
+
 pub spec fn is_free(street: Estate, address: Address) -> Bool {
   every household in street.households { household.address != address }
 }
@@ -50,7 +54,8 @@ pub spec fn accepts(street: Estate, mover: Household, to: Address) -> Bool {
     < nearness_to_friends(street.households, mover.friends, mover.address)
   is_free(street, to)
     and meets_needs(street.plots, mover.family, to)
-    and not (is_settled(street.plots, mover) and loses_friends)
+    and not (is_settled(street.plots, mover)
+      and (is_in_old_block(street.plots, to) or loses_friends))
 }
 
 // A household never gives a false reason for refusing a home, though there may be others too.
@@ -62,7 +67,8 @@ pub spec fn is_true_reason(street: Estate, mover: Household, to: Address, reason
     :occupied => not is_free(street, to)
     :unfit(:too_small) => mover.family.people > 2 * if to.side is :left { left } else { right }
     :unfit(:stairs) => mover.family.needs_step_free and to.floor > 0 and not block.has_lift
-    :settled => is_settled(street.plots, mover)
+    :old_block => is_settled(street.plots, mover) and block.is_old
+    :farther_from_friends => is_settled(street.plots, mover)
       and nearness_to_friends(street.households, mover.friends, to)
         < nearness_to_friends(street.households, mover.friends, mover.address)
   }

@@ -39,10 +39,26 @@ fn move(edit state: App, name: Str, home: Str) {
   expect address_of(state, name) == place(state, home)
 }
 
+// Returns the screen that Enter on a home leads to.
+fn enter_on(state: App, home: Str) -> Screen {
+  var looking = App { ..state, cursor: place(state, home) }
+  screens.press(edit looking, "\r")
+}
+
 test "a settled household can't be led away from its friends by way of an old block" {
   var state = holly_with([])
   move(edit state, "Kerr", "Holly 2")
   _ = offer(edit state, "Kerr", "Gorse 1")
   _ = offer(edit state, "Kerr", "Elder 1")
   expect words.address(state.game.estate, address_of(state, "Kerr")) == "Holly 2"
+}
+
+test "with nowhere to go, a settled household speaks of friends if a free new home fits" {
+  expect enter_on(holly_with(["Moss", "Kerr", "Pham"]), "Holly 2").notice()
+    == "Kerr is settled, and every free new home that fits is farther from friends."
+}
+
+test "with nowhere to go, a settled household speaks of old blocks if only old homes fit" {
+  expect enter_on(holly_with(["Moss", "Kerr", "Pham", "Tran", "Jung", "Aziz"]), "Holly 5").notice()
+    == "Jung is settled, and won't go back to an old block."
 }

@@ -35,7 +35,7 @@ test "friends count by where they live now" {
 test "a household is ill-housed for want of a bedroom, and for stairs that it can't climb" {
   var street = small_estate()
   ruiz = id_of(street, "Ruiz")
-  street.move(ruiz, at(0, 1, :right))
+  street.move(ruiz, at(2, 1, :right))
   street.forecast(id_of(street, "Chen"), :birth)
   street.pass_year()
   expect of(street).suited == Share { count: 3, total: 4 }

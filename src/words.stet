@@ -69,7 +69,8 @@ pub fn refusal(street: Estate, id: Id, reason: Refusal) -> Text {
     :occupied => "That home is taken."
     :unfit(:too_small) => "{family.name} needs {bedrooms(family.bedrooms_needed())}."
     :unfit(:stairs) => "{family.name} can't climb the stairs."
-    :settled => "{family.name} won't move away from friends."
+    :old_block => "{family.name} won't go back to an old block."
+    :farther_from_friends => "{family.name} won't move away from friends."
   }
 }
 
@@ -77,11 +78,12 @@ pub fn refusal(street: Estate, id: Id, reason: Refusal) -> Text {
 pub fn no_match(street: Estate, place: Address) -> Text {
   id = street.occupant(place) else return "Nobody would take this home."
   family = street.households[id].family
-  if street.empty_homes().any(free => street.refusal(id, free) == :settled) {
-    return "{family.name} is settled, and every free home that fits is farther from friends."
+  match street.impasse(id) {
+    :none_fit => "No free home suits {family.name} ({needs(family)}). Free one by a chain."
+    :only_old_fit => "{family.name} is settled, and won't go back to an old block."
+    :new_are_farther =>
+      "{family.name} is settled, and every free new home that fits is farther from friends."
   }
-
-  "No free home suits {family.name} ({needs(family)}). Free one by a chain."
 }
 
 pub fn obstacle(reason: Obstacle) -> Text {

@@ -21,7 +21,7 @@ const years = [
   "n",
   "lllll\r\rk\rj\rlj\r\rk\r\rk\rl\rh\rlk\rdn",
   "b2n",
-  "hj\rlk\rk\rllllj\rh\r\rlk\rlll\rl\rhh\rhhk\r\rdn",
+  "hj\rlk\rk\rllllj\rh\r\rlk\rlll\rl\r\rhhk\r\rdn",
 ]
 
 // Plays the program's output on `screen`, which is a terminal emulator, until that shows `text`.
