@@ -118,6 +118,32 @@ test "a move's card tells of the home on offer, and Enter does just what it says
   }
 }
 
+fn notice_for(street: Estate, id: Id) -> Text {
+  family = street.households[id].family
+  fitting = street.empty_homes()
+    .filter_map(to => street.home(to))
+    .filter(home => family.shortfall(home) is none)
+  if fitting.is_empty() {
+    return "No free home suits {family.name} ({words.needs(family)}). Free one by a chain."
+  }
+
+  if fitting.all(home => home.is_old) {
+    return "{family.name} is settled, and won't go back to an old block."
+  }
+
+  "{family.name} is settled, and every free new home that fits is farther from friends."
+}
+
+test "Enter on a household with nowhere to go says why" (seed: u32, year: Year) {
+  set_time_limit(120s)
+  start = app_in(seed, year)
+  street = start.game.estate
+  for id in street.ids().filter(id => street.choices(id).is_empty()) {
+    var state = App { ..start, cursor: street.households[id].address }
+    expect screens.press(edit state, "\r").notice() == notice_for(street, id)
+  }
+}
+
 type ChainLength = Int where 1 <= it <= 120
 
 test "a chain's card accounts for every move, and ends with the latest" (

@@ -142,6 +142,12 @@ pub fn Estate.refusal(self, id: Id, address: Address) -> Refusal? {
 
 // Says why a household that refuses every free home has nowhere to go.
 pub fn Estate.impasse(self, id: Id) -> Impasse {
+  require Int(id) < @households.size
+
+  spec mover = @households[id]
+  spec is_stuck = every address: Address { not rules.accepts(self, mover, address) }
+  claim if is_stuck { rules.is_true_impasse(self, mover, result) }
+
   free = @empty_homes()
   if free.any(address => @refusal(id, address) == :farther_from_friends) { return :new_are_farther }
   if free.any(address => @refusal(id, address) == :old_block) { :only_old_fit } else { :none_fit }
