@@ -26,6 +26,10 @@ pub fn Screen.at(self, column: Int, row: Int, width: Size) -> Text {
 
 pub fn Screen.row(self, row: Int) -> Text { @at(0, row, 80) }
 
+pub fn Screen.shows(self, text: Str) -> Bool {
+  any row in 0..@rows.size { @row(row).contains(text) }
+}
+
 // This is the line below the cards.
 pub fn Screen.notice(self) -> Text { @row(22).trim() }
 
