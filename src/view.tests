@@ -187,6 +187,31 @@ test "the help fits the smallest screen, and so does the line of keys" {
   expect screen_after("?\r") == screen_after("") and screen_after("").contains("? help  q quit")
 }
 
+test "the help gives the rule for the settled, every mark and every key, with nothing cut off" {
+  screen = screens.of(App { ..App.new(8), mode: :reading_help })
+  help = List
+    .filled_by(screen.rows.size, row => screen.at(4, row, 72))
+    .join(" ")
+    .words()
+    .list()
+    .join(" ")
+  phrases = [
+    "Replace six worn blocks in 15 years",
+    "Once settled in a new home that suits them, they won't go back to an old block or move away from friends.",
+    "keep 70% of old neighbors next door and house 90% well.",
+    "▮ a bedroom in use ▯ a spare one ! one too few ↕ a lift",
+    "▼ needs a lift or the ground floor ✗ needs that, and lacks it",
+    "Next door, or just above or below: ● old neighbors ♥ friends too ♡ friends who weren't neighbors",
+    "arrows look around (or hjkl) b build u undo",
+    "tab go to a free home d demolish f finish early",
+    "enter arrange a move n next year q quit",
+    "Press Enter to play, and ? to see this again. ───",
+  ]
+
+  for phrase in phrases { expect help.contains(phrase) }
+  expect not screen.shows("…")
+}
+
 fn quits(keys: Str) -> Bool {
   var state = App.new(8), session = ui.Session.new((80, 24))
   session.send_keys(keys, uses_alt: false)
