@@ -187,14 +187,14 @@ test "the help fits the smallest screen, and so does the line of keys" {
   expect screen_after("?\r") == screen_after("") and screen_after("").contains("? help  q quit")
 }
 
-test "the help gives the rule for the settled, every mark and every key, with nothing cut off" {
+// Reads the columns that the help's box covers as one line, so it doesn't matter where they wrap.
+fn help_words() -> Text {
   screen = screens.of(App { ..App.new(8), mode: :reading_help })
-  help = List
-    .filled_by(screen.rows.size, row => screen.at(4, row, 72))
-    .join(" ")
-    .words()
-    .list()
-    .join(" ")
+  rows = List.filled_by(screen.rows.size, row => screen.at(4, row, 72))
+  rows.join(" ").words().list().join(" ")
+}
+
+test "the help gives the rule for the settled, every mark and every key, with nothing cut off" {
   phrases = [
     "Replace six worn blocks in 15 years",
     "Once settled in a new home that suits them, they won't go back to an old block or move away from friends.",
@@ -208,8 +208,8 @@ test "the help gives the rule for the settled, every mark and every key, with no
     "Press Enter to play, and ? to see this again. ───",
   ]
 
-  for phrase in phrases { expect help.contains(phrase) }
-  expect not screen.shows("…")
+  for phrase in phrases { expect help_words().contains(phrase) }
+  expect not screen_after("?").contains("…")
 }
 
 fn quits(keys: Str) -> Bool {
@@ -249,6 +249,22 @@ test "q quits a small window at once, before a game has begun or after it has en
 }
 
 type Year = Int where 1 <= it <= 15
+
+test "the help explains every mark on a block that's standing" (seed: u32, year: Year) {
+  set_time_limit(120s)
+  played = planner.game_in(seed, year)
+  screen = screens.of(App { ..App.new(seed), game: played })
+  help = help_words()
+  for home in blocks.all_addresses().filter(home => played.estate.home(home) is not none) {
+    (column, row) = screens.door(home)
+
+    // This takes in the apartment, its ceiling and the wall on its right.
+    for char in List.filled_by(3, line => screen.at(column, row - 1 + line, 5)).join("").chars {
+      is_name_or_wall = char is ' ' | 'a'..='z' | 'A'..='Z' | '─'..='╿'
+      if not is_name_or_wall { expect help.contains(" {char} ") }
+    }
+  }
+}
 
 test "the designs are set beside what those in each old block need now" (seed: u32, year: Year) {
   set_time_limit(120s)
