@@ -12,13 +12,14 @@ import ./tally
 const story = """
   Replace six worn blocks in {game.last_year} years, with one patch of spare ground, while everyone still lives here. Build, move people in, and demolish a block once it's empty. Each move frees a home for somebody else.
 
-  Nobody takes a home that's too small or has stairs they can't climb. Once settled in a new home, they won't move away from friends. For three stars, keep {tally.most_neighbors}% of old neighbors next door and house {tally.most_suited}% well.
+  Nobody takes a home that's too small or has stairs they can't climb. Once settled in a new home that suits them, they won't go back to an old block or move away from friends. For three stars, keep {tally.most_neighbors}% of old neighbors next door and house {tally.most_suited}% well.
   """
 
 const legend = """
   ▮ a bedroom in use    ▯ a spare one    ! one too few    ↕ a lift
   ▼ needs a lift or the ground floor     ✗ needs that, and lacks it
   Next door, or just above or below:  ● old neighbors  ♥ friends too
+                                      ♡ friends who weren't neighbors
   """
 
 const keys = """
