@@ -1,13 +1,5 @@
 # Notes
 
-## Open questions
-- **How strong is "preferring one near its friends"?** If it always bound, nobody would be the first
-  to leave an old block. So a household in an old block, or in a home that no longer suits it,
-  accepts any home that meets its needs, and names the one nearest its friends as its favorite. One
-  that's settled in a new home that suits it refuses to move farther from its friends.
-- **When does the game end?** The spec doesn't say. The funding runs out after 15 years, and the
-  player may finish sooner once the six old blocks are down.
-
 ## Rules that must always hold
 1. Demolition never begins while anyone lives in the block.
 2. Every household has exactly one address, in a block that's standing. Nobody is ever lost.
@@ -24,6 +16,8 @@
 - A household is settled while it's in a new block and its home meets its needs, whatever is
   forecast. It refuses every home in an old block, and any that's farther from its friends. Undo
   still takes back the move that settled it.
+- Only a settled household refuses a home on account of its friends. Any other takes any free home
+  that meets its needs, old or new.
 - A refusal gives the first reason that applies: bedrooms, stairs, an old block, and then friends.
 - When a settled household has nowhere to go, the notice blames friends if a free new home meets its
   needs, and the old blocks if only old ones do. Otherwise it says that no free home suits it.
@@ -43,12 +37,13 @@
   2+1, 2+3 in a lift house; and 3+2, 2+1, 1+2, 1+1 in a tower.
 - Demolition takes a year, and counts if it begins in the last one. An empty new block can be
   demolished too.
+- The game ends after year 15, or sooner by `f` once the old blocks are gone.
 - Moves are free and take no time, and any number of plots can be worked on at once.
 - Between two homes that are as near its friends, a household prefers a new one, and then the
   smaller.
 - In a household's list of homes, those in its own old block come last, even if one is its favorite.
 - `q` asks before it leaves a game that's under way, whatever the size of the window. Ctrl-C doesn't
-  ask, and nor does leaving the closing map.
+  ask, and nor do `q`, `r` and `e` on the closing map.
 - A free home's card names the last ten movers in its chain, and counts the moves before those.
 - With an old block left there are no stars. Otherwise, fewer than 40% of old neighbors next door
   earns one, and anything from there to the three-star mark earns two.
