@@ -32,6 +32,9 @@ It needs a UTF-8 terminal of at least 80 by 24.
 | `f` | Finish early, once the old blocks are gone |
 | `?`, `q` | Help, quit |
 
+A household in a new home that suits it is settled. It won't go back to an old block, or move
+farther from its friends.
+
 After a move the cursor rests on the home that was freed, so Enter carries the chain on. Three stars
 need every old block gone, 70% of old neighbors next door, and 90% of households in a home that
 suits them. Games aren't saved. On the closing map, Tab flips to the first year and back, `r` plays
@@ -48,8 +51,11 @@ The claims use src/rules.stet, which states the rules without calling the code t
 - Spare ground can always be built on. Building and demolition change only their own plot. Ordering
   either, or a move, leaves the year and the forecasts as they were.
 - A household moves only to a free home with enough bedrooms and no stairs that it can't climb. It
-  accepts every such home, unless it's settled in a new one and would be less near its friends.
-  Its reason for refusing a home is a true one.
+  accepts every such home, unless it's settled and the home is in an old block or farther from its
+  friends. Its reason for refusing a home is a true one, and so is its reason for having nowhere to
+  go.
+- Undo aside, a settled household stays settled until its own needs change, and no move of its own
+  takes it farther from its friends. A friend can still move away from it.
 - Nearness counts every friend once: 3 next door, 2 elsewhere in the block and 1 in the next block.
   A household's favorite is the nearest of all the homes that it would accept. A free home's takers
   are exactly those who'd accept it. Friendship is mutual, and lasts the whole game.
@@ -76,7 +82,8 @@ forecast is checked to be a change that the family can undergo.
   `q` asks first, that looking around leaves the history alone, and that nothing can be moved or
   built once the game is over.
 - Each design's bedrooms, the order of homes that are equally near, the order of takers, and chains.
-- The words of the verdict, and the reason why a demolition is refused.
+- The words of the help, the verdict and a household's reasons, which reason it gives when several
+  are true, and the reason why a demolition is refused.
 - The opening estate, which families change, and that the player can't alter that.
 - That the game can be won. A plain automatic player finishes estates 0 to 19 in time, and
   test/run.stet plays a three-star game on the built program.
