@@ -11,6 +11,11 @@
 8. A household's reason for refusing a home is true, and so is the notice that says why it has no
    home to go to.
 9. Estates 0 to 19 can be cleared in time, and estate 8 can earn three stars.
+10. Every move of an offered chain would be accepted by hand, in that order. Making the chain leaves
+    the same game as those moves would, with the counts that its row promised.
+11. No chain for a household beats an offered one, and the game says there's none only when there's
+    none.
+12. A chain is made whole or not at all, and one undo puts back the very same game.
 
 ## Other rules
 - A household is settled while it's in a new block and its home meets its needs, whatever is
@@ -21,6 +26,22 @@
 - A refusal gives the first reason that applies: bedrooms, stairs, an old block, and then friends.
 - When a settled household has nowhere to go, the notice blames friends if a free new home meets its
   needs, and the old blocks if only old ones do. Otherwise it says that no free home suits it.
+- The notice that no free home suits a household ends "Press c for a chain." only if it has one.
+- A chain for a household is one to four moves, each by a different household, ending with its own.
+  The first is into a free home, and each later one into the home just freed. Each mover has to
+  accept as the estate then stands. If the household lives in an old block, nobody in the chain
+  moves into or within that block.
+- A chain's result is the header's old neighbors and ill-housed after it. One result beats another
+  if it's better on one count and no worse on the other. One chain is offered for each unbeaten
+  result, most old neighbors first.
+- Among chains with the same result, the one offered has the fewest moves, then the greatest sum of
+  its movers' nearness to friends once all have moved, then the most movers in new blocks, and then
+  the fewest bedrooms in the homes moved into. A tie after that goes the same way every time.
+- While chains are on offer, the cursor stays on the household, and only Tab, Shift-Tab, Enter,
+  Escape and `q` do anything. `c` does nothing while a move is being arranged, in a dialog, or on
+  the closing map.
+- A chain's moves count as if made by hand, so they can lengthen an earlier chain, and the notice
+  and the cursor are as after the last of them. Undoing it puts the cursor on the household.
 - Next door means across the landing, or directly above or below. Old neighbors are the pairs who
   were next door in year 1, and they count wherever they're next door again.
 - Nearness to friends is the sum of 3 for each friend next door, 2 for one elsewhere in the block
