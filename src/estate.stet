@@ -1,8 +1,11 @@
 // Who lives where. Every change to a plot or an address goes through this module, which keeps the
 // rules that must always hold.
+part chain_search
+
 import ./blocks { Address, Home, Plot, PlotNumber, plot_count }
 import ./designs { Design }
 import ./families { Change, Family, Shortfall }
+import ./offers { Move, Offer }
 import ./rules
 
 pub type Id = index of Estate.households

@@ -38,10 +38,7 @@ pub fn of(street: Estate) -> Tally {
     old_blocks_left: street.old_blocks_left(),
     neighbors: neighbors(street.households),
     friendships: friendships(street),
-    suited: Share {
-      count: street.ids().count(id => street.hardship(id) is none),
-      total: street.households.size,
-    },
+    suited: suited(street),
   }
 }
 
@@ -56,7 +53,14 @@ pub fn Tally.verdict(self) -> Verdict {
 
 fn Share.reaches(self, percent: Int) -> Bool { 100 * @count >= percent * @total }
 
-fn neighbors(households: [Household]) -> Share {
+pub fn suited(street: Estate) -> Share {
+  Share {
+    count: street.ids().count(id => street.hardship(id) is none),
+    total: street.households.size,
+  }
+}
+
+pub fn neighbors(households: [Household]) -> Share {
   claim result.total == rules.old_neighbors(households)
   claim result.count == rules.old_neighbors_next_door(households)
 

@@ -1,0 +1,43 @@
+// What a chain of moves would achieve, and which chains are worth offering to the player.
+import ./blocks { Address }
+import ./estate { Estate, Id }
+import ./tally
+
+pub const max_moves = 4
+
+pub data Move { mover: Id, to: Address }
+
+// The header's two counts after a chain.
+pub data Outcome { neighbors: Size, ill_housed: Size }
+
+// This decides between chains with the same outcome. The lower is preferred.
+pub type Rank = (Int, Int, Int, Int)
+
+pub data Offer { moves: List<Move>, outcome: Outcome, rank: Rank }
+
+// Weighs a chain by the estate that its moves have left.
+pub fn Offer.of(take moves: List<Move>, after: Estate) -> Offer {
+  suited = tally.suited(after)
+  outcome = Outcome {
+    neighbors: tally.neighbors(after.households).count,
+    ill_housed: suited.total - suited.count,
+  }
+
+  company = moves.sum(move => after.company(move.mover, move.to))
+  in_new_blocks = moves.count(move => not after.home_of(move.mover).is_old)
+  bedrooms = moves.sum(move => after.home_of(move.mover).bedrooms)
+  Offer { outcome, rank: (moves.size, -company, -in_new_blocks, bedrooms), moves }
+}
+
+// Says whether this leaves no reason to offer `other` too.
+fn Offer.is_as_good_as(self, other: Offer) -> Bool {
+  if @outcome == other.outcome { return @rank <= other.rank }
+  @outcome.neighbors >= other.outcome.neighbors and @outcome.ill_housed <= other.outcome.ill_housed
+}
+
+// Keeps one chain in `best` for each outcome that's unbeaten so far. The earlier wins a tie.
+pub fn consider(edit best: List<Offer>, take offer: Offer) {
+  if best.any(kept => kept.is_as_good_as(offer)) { return }
+  best.retain(kept => not offer.is_as_good_as(kept))
+  best.push(offer)
+}
