@@ -3,6 +3,7 @@ import ./blocks { Address, Plot, plot_count }
 import ./designs { Design }
 import ./estate { Id }
 import ./game { Game }
+import ./offers { Offer }
 import ./words
 
 pub type Direction = up | down | left | right
@@ -11,6 +12,8 @@ pub type Mode =
   | browsing
   // One end of a move has been chosen, a household or a free home, and the cursor picks the other.
   | pairing(anchor: Address)
+  // The chains are for the household under the cursor, and `row` is the one that's selected.
+  | choosing_chain(chains: List<Offer>, row: Size)
   | choosing_design
   | reading_help
   | quitting
@@ -77,8 +80,13 @@ pub fn App.candidates(self) -> List<Address> {
   street.takers(anchor).sorted_by(id => id == leaver).map(id => street.households[id].address)
 }
 
-// `step` is 1 for the next candidate, and -1 for the one before.
+// `step` is 1 for the next chain or candidate, and -1 for the one before.
 pub fn App.cycle(edit self, step: Int) {
+  if edit @mode is :choosing_chain(chains, row) {
+    row = (row + step).floor_mod(chains.size)
+    return
+  }
+
   places = @candidates()
   if places.is_empty() { return @refuse("No home is free.") }
   @cursor = match places.find(@cursor) {
@@ -122,6 +130,13 @@ pub fn App.confirm_move(edit self) {
   @notice = Notice { text: words.move(@game.estate, id, from) }
   @mode = :browsing
   @cursor = from
+}
+
+pub fn App.find_chains(edit self) {
+  id = @selected() else return @refuse("Choose a household, and press c for a chain.")
+  chains = @game.estate.chains_for(id)
+  if chains.is_empty() { return @refuse(words.no_chain(@game.estate, id)) }
+  @mode = :choosing_chain(chains, 0)
 }
 
 pub fn App.cancel(edit self) {

@@ -5,6 +5,7 @@ import ./app { App }
 import ./blocks { Address, Home }
 import ./estate { Estate, Id }
 import ./game { Game }
+import ./offers { Offer }
 import ./palette
 import ./picture
 import ./words
@@ -75,22 +76,19 @@ fn empty_home(state: App, home: Home) {
 
 fn proposal(street: Estate, id: Id, to: Address) {
   resident = street.households[id]
-  main_card(
-    "{resident.family.name}: {words.address(street, resident.address)} → {words.address(street, to)}",
-    () => {
-      ui.label(words.needs(resident.family))
-      if street.refusal(id, to) is some(reason) {
-        ui.label(words.refusal(street, id, reason), style: palette.trouble)
-      } else if street.choices(id)[0] == to {
-        ui.label("Yes, it's their favorite free home.", style: palette.good)
-      } else {
-        ui.label("Yes, though they'd prefer {words.address(street, street.choices(id)[0])}.")
-      }
+  main_card(words.proposal(street, id, to), () => {
+    ui.label(words.needs(resident.family))
+    if street.refusal(id, to) is some(reason) {
+      ui.label(words.refusal(street, id, reason), style: palette.trouble)
+    } else if street.choices(id)[0] == to {
+      ui.label("Yes, it's their favorite free home.", style: palette.good)
+    } else {
+      ui.label("Yes, though they'd prefer {words.address(street, street.choices(id)[0])}.")
+    }
 
-      outlook(street, id)
-      ui.text(words.friends(street, id, to))
-    },
-  )
+    outlook(street, id)
+    ui.text(words.friends(street, id, to))
+  })
 }
 
 // Shows the page of candidates that has the cursor on it.
@@ -137,6 +135,38 @@ fn candidate(street: Estate, id: Id, to: Address, shown: Address, is_selected: B
       Run {
         text: "  ● {neighbors}",
         style: if neighbors > 0 { palette.neighbor } else { palette.muted },
+      },
+    ],
+    wraps: false,
+  )
+}
+
+// The main card has the selected chain's moves, and the side card has a row for each chain. Those
+// fit on one page, since each has its own count of ill-housed, which only its movers can change.
+pub fn chains(state: App, offered: [Offer], selected: Size) {
+  street = state.game.estate
+  main_card("The moves, in order", () => {
+    for move in offered[selected].moves { ui.label(words.proposal(street, move.mover, move.to)) }
+  })
+
+  chosen = state.selected() else panic("the cursor stays on the household")
+  side_card("Chains for {words.name(street, chosen)} ({offered.size})", () => {
+    for row, offer in offered { chain_row(offer, is_selected: row == selected) }
+  })
+}
+
+fn chain_row(offer: Offer, is_selected: Bool) {
+  outcome = offer.outcome
+  ui.styled_text(
+    [
+      Run {
+        text: offer.moves.size.with_noun("move", "moves").pad_end(7),
+        style: tui.Style { reverse: is_selected },
+      },
+      Run { text: "  ● {outcome.neighbors}".pad_end(6), style: palette.neighbor },
+      Run {
+        text: "  ill-housed {outcome.ill_housed}",
+        style: if outcome.ill_housed > 0 { palette.trouble } else { palette.plain },
       },
     ],
     wraps: false,

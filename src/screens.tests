@@ -33,9 +33,11 @@ pub fn Screen.shows(self, text: Str) -> Bool {
 // This is the line below the cards.
 pub fn Screen.notice(self) -> Text { @row(22).trim() }
 
+pub fn Screen.style(self, column: Int, row: Int) -> Style { @styles[row][column] }
+
 pub fn Screen.name_style(self, address: Address) -> Style {
   (column, row) = door(address)
-  @styles[row][column]
+  @style(column, row)
 }
 
 // Returns the whole numbers in a text, in order.

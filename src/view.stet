@@ -49,6 +49,7 @@ fn play(edit state: App, street_rows: Size) {
   header(state)
   street_view(state, street_rows)
   ui.row(height: :fixed(cards.lines + 2), () => {
+    if state.mode is :choosing_chain(chains, row) { return cards.chains(state, chains, row) }
     cards.selection(state)
     if state.mode is :pairing(anchor) {
       cards.candidates(state, anchor)
@@ -65,10 +66,11 @@ fn play(edit state: App, street_rows: Size) {
     false
   })
 
-  cursor_keys(edit state)
+  if state.mode is not :choosing_chain(_, _) { cursor_keys(edit state) }
   match state.mode {
     :browsing => browsing_keys(edit state)
     :pairing(_) => pairing_keys(edit state)
+    :choosing_chain(_, _) => chain_keys(edit state)
     :choosing_design => dialogs.choose_design(edit state)
     :reading_help => dialogs.help(edit state)
     :quitting => dialogs.confirm_quit(edit state)
@@ -97,6 +99,10 @@ fn notice(state: App) {
 }
 
 fn advice(state: App) -> Text {
+  if state.mode is :choosing_chain(_, _) {
+    return "Each row gives the counts after that chain. ● is old neighbors next door."
+  }
+
   if state.mode is not :pairing(_) { return words.advice(state.game) }
   "Pick with Tab or arrows. ♥ is how near friends are, ● counts old neighbors."
 }
@@ -123,9 +129,13 @@ fn header(state: App) {
 }
 
 // Picks out the cursor, and the friends and old neighbors of the household that it's about. While a
-// move is being arranged, whatever would be refused fades.
+// move is being arranged, whatever would be refused fades, and so does whatever is outside a chain.
 fn emphasis(state: App, candidates: [Address], address: Address) -> Emphasis {
   if address == state.cursor { return :cursor }
+  if state.mode is :choosing_chain(chains, row) {
+    return if chains[row].moves.any(move => move.to == address) { :chosen } else { :faded }
+  }
+
   :pairing(anchor) = state.mode else return tie(state.game.estate, state.selected(), address)
   if address == anchor { return :chosen }
 
@@ -155,6 +165,7 @@ fn cursor_keys(edit state: App) {
 
 fn browsing_keys(edit state: App) {
   if ui.is_pressed(:enter, help: "move") { state.begin_move() }
+  if ui.is_pressed(:char('c')) { state.find_chains() }
   cycle_keys(edit state, help: "free")
   if ui.is_pressed(:char('b'), help: "build") { state.begin_building() }
   if ui.is_pressed(:char('d'), help: "demolish") { state.demolish() }
@@ -168,6 +179,12 @@ fn browsing_keys(edit state: App) {
 fn pairing_keys(edit state: App) {
   if ui.is_pressed(:enter, help: "move in") { state.confirm_move() }
   cycle_keys(edit state, help: "next on the list")
+  if ui.is_pressed(:escape, help: "cancel") { state.cancel() }
+  if ui.is_pressed(:char('q')) { dialogs.ask_to_quit(edit state) }
+}
+
+fn chain_keys(edit state: App) {
+  cycle_keys(edit state, help: "next chain")
   if ui.is_pressed(:escape, help: "cancel") { state.cancel() }
   if ui.is_pressed(:char('q')) { dialogs.ask_to_quit(edit state) }
 }

@@ -220,8 +220,8 @@ fn quits(keys: Str) -> Bool {
 }
 
 test "q asks first, if there's a game to lose" {
-  expect quits(each("q", "?q", "\t\rq", "b1qy"))
-  expect not quits(each("b1q", "b1qny"))
+  expect quits(each("q", "?q", "\t\rq", "lcq", "b1qy", "b1lcqy"))
+  expect not quits(each("b1q", "b1qny", "b1lcq"))
   expect screen_after("b1qn") == screen_after("b1")
 }
 

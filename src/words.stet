@@ -3,6 +3,7 @@ import ./blocks { Address, Home, Nearness }
 import ./estate { Estate, Id, Obstacle, Refusal }
 import ./families { Family, Shortfall }
 import ./game { Game }
+import ./offers
 
 pub fn name(street: Estate, id: Id) -> Text { street.households[id].family.name }
 
@@ -38,6 +39,10 @@ pub fn friends(street: Estate, id: Id, place: Address) -> Text {
   })
 
   if groups.is_empty() { "They keep to themselves." } else { "Friends: {groups.join("; ")}." }
+}
+
+pub fn proposal(street: Estate, id: Id, to: Address) -> Text {
+  "{name(street, id)}: {address(street, street.households[id].address)} → {address(street, to)}"
 }
 
 // Reports a move that has been made.
@@ -84,6 +89,10 @@ pub fn no_match(street: Estate, place: Address) -> Text {
     :new_are_farther =>
       "{family.name} is settled, and every free new home that fits is farther from friends."
   }
+}
+
+pub fn no_chain(street: Estate, id: Id) -> Text {
+  "No chain of up to {offers.max_moves} moves works for {name(street, id)}."
 }
 
 pub fn obstacle(reason: Obstacle) -> Text {

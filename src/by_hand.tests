@@ -1,0 +1,39 @@
+// Moves households by hand, by their names and those of their homes, for tests that play estate 8.
+import ./app { App }
+import ./blocks { Address }
+import ./samples { id_of }
+import ./screens
+import ./words
+
+// Moves these households to Holly 1, Holly 2 and so on.
+pub fn holly_with(names: [Str]) -> App {
+  var state = App.new(8)
+  _ = screens.press(edit state, "b1n")
+  for index, name in names { move(edit state, name, "Holly {index + 1}") }
+  state
+}
+
+pub fn place(state: App, home: Str) -> Address {
+  street = state.game.estate
+  blocks.all_addresses()
+      .first_where(at => street.home(at) is not none and words.address(street, at) == home)
+    else panic("no {home}")
+}
+
+pub fn address_of(state: App, name: Str) -> Address {
+  state.game.estate.households[id_of(state.game.estate, name)].address
+}
+
+// Presses Enter to confirm a move, and returns the notice.
+pub fn offer(edit state: App, name: Str, home: Str) -> Text {
+  state.mode = :pairing(address_of(state, name))
+  state.cursor = place(state, home)
+  screen = screens.press(edit state, "\r")
+  state.cancel()
+  screen.notice()
+}
+
+pub fn move(edit state: App, name: Str, home: Str) {
+  expect offer(edit state, name, home).starts_with("{name} moved to {home}")
+  expect address_of(state, name) == place(state, home)
+}
