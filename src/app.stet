@@ -3,7 +3,7 @@ import ./blocks { Address, Plot, plot_count }
 import ./designs { Design }
 import ./estate { Id }
 import ./game { Game }
-import ./offers { Offer }
+import ./offers { Move, Offer }
 import ./words
 
 pub type Direction = up | down | left | right
@@ -117,19 +117,11 @@ pub fn App.begin_move(edit self) {
   }
 }
 
-// The cursor goes to the home that's been freed, so that the chain can go on from there.
 pub fn App.confirm_move(edit self) {
   claim is_undoable(old self, self)
 
-  (id, to) = @proposal() else return @refuse("A move needs a household and a free home.")
-  from = @game.estate.households[id].address
-  var next = copy @game
-  next.move(id, to) catch reason { return @refuse(words.refusal(@game.estate, id, reason)) }
-  @go_on_to(next)
-
-  @notice = Notice { text: words.move(@game.estate, id, from) }
-  @mode = :browsing
-  @cursor = from
+  (mover, to) = @proposal() else return @refuse("A move needs a household and a free home.")
+  @make_moves([Move { mover, to }])
 }
 
 pub fn App.find_chains(edit self) {
@@ -137,6 +129,31 @@ pub fn App.find_chains(edit self) {
   chains = @game.estate.chains_for(id)
   if chains.is_empty() { return @refuse(words.no_chain(@game.estate, id)) }
   @mode = :choosing_chain(chains, 0)
+}
+
+pub fn App.confirm_chain(edit self) {
+  claim is_undoable(old self, self)
+
+  if @mode is :choosing_chain(chains, row) { @make_moves(chains[row].moves) }
+}
+
+// Makes all of the moves as one action, or none of them. The cursor goes to the home that the last
+// one freed, so that the chain can go on from there.
+fn App.make_moves(edit self, moves: [Move]) {
+  last = moves.last() else panic("a chain has at least one move")
+  from = @game.estate.households[last.mover].address
+  var next = copy @game
+  for move in moves {
+    next.move(move.mover, move.to) catch reason {
+      return @refuse(words.refusal(@game.estate, move.mover, reason))
+    }
+  }
+
+  @go_on_to(next)
+
+  @notice = Notice { text: words.move(@game.estate, last.mover, from) }
+  @mode = :browsing
+  @cursor = from
 }
 
 pub fn App.cancel(edit self) {

@@ -1,7 +1,10 @@
 // Finding a chain with c, as the player sees it. The examples play estate 8.
+import random
 import ./app { App }
 import ./blocks
 import ./by_hand { address_of, holly_with, move, place }
+import ./planner
+import ./random_play { is_same }
 import ./screens { Screen, press }
 import ./words
 
@@ -133,4 +136,82 @@ test "c does nothing while a move is being arranged, in a dialog, or on the clos
   (before, keys) = each(("", "\r"), ("", "?"), ("", "b"), ("n", "q"), ("n".repeat(14), "n"))
   state = after(before)
   expect press_on(state, "Chen", keys + "c") == press_on(state, "Chen", keys)
+}
+
+test "Enter makes a whole chain, and one undo takes it all back" {
+  var state = on(App.new(8), "Vega")
+  made = press(edit state, "c\r")
+  expect made.shows("next door 32/38")
+    and made.notice() == "Vega moved to Ash 4, which frees Elder 5."
+  expect made.shows("Elder 5, free") and made.shows("Chain of 3: Chen ← Ford ← Vega ← ?")
+
+  undone = press(edit state, "u")
+  expect undone.shows("next door 38/38") and undone == screens.of(on(App.new(8), "Vega"))
+  expect press(edit state, "u").notice() == "There's nothing to undo."
+}
+
+test "a chain lengthens an earlier one, on the cards and the closing map, until it's undone" {
+  var state = on(gray_in_elder(), "Vega")
+  made = press(edit state, "c\r")
+  expect made.shows("Elder 5, free") and made.shows("Chain of 3: Gray ← Ford ← Vega ← ?")
+  expect press_on(state, "Vega", "n".repeat(15)).shows("3 moves in 1 chain. The longest had 3.")
+
+  _ = press(edit state, "u")
+  expect address_of(state, "Gray") == place(state, "Elder 1")
+  state.cursor = place(state, "Cedar 6")
+  expect screens.of(state).shows("Chain of 1: Gray ← ?")
+}
+
+test "Enter makes the chain that's selected" {
+  made = press_on(after("b1nn"), "Moss", "c\t\t\x1b[Z\r")
+  expect made.shows("next door 34/38    Ill-housed 0")
+  expect made.notice() == "Moss moved to Birch 2, which frees Gorse 2."
+}
+
+test "a chain that empties an old block calls for the wrecking ball" {
+  var state = on(only_tran_in_gorse(), "Tran")
+  expect screens.of(state).shows("next door 34/38")
+  expect press(edit state, "c\r").notice()
+    == "Tran moved to Holly 4. Gorse is empty. Press d for the wrecking ball."
+  expect press(edit state, "d").shows("Gorse, coming down")
+}
+
+type Year = Int where 1 <= it <= 15
+
+test "a chain keeps its row's promise, and does just what its card's moves do by hand" (
+  seed: u32,
+  year: Year,
+) {
+  set_time_limit(120s)
+  var rng = random.new(seed)
+  played = App { ..App.new(seed), game: planner.game_in(seed, year) }
+  for resident in rng.sample(played.game.estate.households, 3) {
+    start = on(played, resident.family.name)
+    listed = press_on(start, resident.family.name, "c")
+    if listed.notice().starts_with("No chain") { continue }
+
+    for row, promise in rows(listed) {
+      var state = copy start, manual = copy start
+      offered = press(edit state, "c" + "\t".repeat(row))
+      var last_notice = ""
+      for line in moves(offered) {
+        (name, some(homes)) = line.cut_text(": ") else panic("{line} has no mover")
+        (from, some(to)) = homes.cut_text(" → ") else panic("{line} has no new home")
+        expect address_of(manual, name) == place(manual, from)
+        last_notice = by_hand.offer(edit manual, name, to)
+        expect address_of(manual, name) == place(manual, to)
+      }
+
+      made = press(edit state, "\r")
+      [_, _, _, neighbors, _, ill_housed] = screens.numbers(made.row(0)) else panic("no header")
+      expect screens.numbers(promise) == [moves(offered).size, neighbors, ill_housed]
+      expect is_same(state.game, manual.game)
+      expect state.cursor == manual.cursor and made.notice() == last_notice
+
+      _ = press(edit state, "u")
+      expect is_same(state.game, start.game)
+        and state.cursor == start.cursor
+        and state.past.is_empty()
+    }
+  }
 }

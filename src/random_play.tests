@@ -81,7 +81,7 @@ test "later in a game, the keys keep the rules and undo retraces every step" (
   expect state.past.is_empty()
 }
 
-fn is_same(a: Game, b: Game) -> Bool {
+pub fn is_same(a: Game, b: Game) -> Bool {
   a.estate == b.estate
     and (a.year, a.is_over) == (b.year, b.is_over)
     and a.news == b.news

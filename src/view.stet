@@ -184,6 +184,7 @@ fn pairing_keys(edit state: App) {
 }
 
 fn chain_keys(edit state: App) {
+  if ui.is_pressed(:enter, help: "make the moves") { state.confirm_chain() }
   cycle_keys(edit state, help: "next chain")
   if ui.is_pressed(:escape, help: "cancel") { state.cancel() }
   if ui.is_pressed(:char('q')) { dialogs.ask_to_quit(edit state) }
