@@ -124,7 +124,8 @@ fn notice_for(street: Estate, id: Id) -> Text {
     .filter_map(to => street.home(to))
     .filter(home => family.shortfall(home) is none)
   if fitting.is_empty() {
-    return "No free home suits {family.name} ({words.needs(family)}). Free one by a chain."
+    lack = "No free home suits {family.name} ({words.needs(family)})."
+    return if street.chains_for(id).is_empty() { lack } else { "{lack} Press c for a chain." }
   }
 
   if fitting.all(home => home.is_old) {

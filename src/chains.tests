@@ -71,6 +71,13 @@ test "c says so when there's no chain" {
     == "No chain of up to 4 moves works for Bell."
 }
 
+test "when no free home suits a household, Enter suggests c only if it has a chain" {
+  expect press_on(App.new(8), "Vega", "\r").notice()
+    == "No free home suits Vega (5 people: 3 bedrooms). Press c for a chain."
+  expect press_on(gray_in_elder(), "Bell", "\r").notice()
+    == "No free home suits Bell (5 people: 3 bedrooms)."
+}
+
 test "of two chains that tie, one is offered" {
   screen = press_on(gray_in_elder(), "Vega", "c")
   expect rows(screen) == ["2 moves ● 32 ill-housed 0"]

@@ -84,7 +84,10 @@ pub fn no_match(street: Estate, place: Address) -> Text {
   id = street.occupant(place) else return "Nobody would take this home."
   family = street.households[id].family
   match street.impasse(id) {
-    :none_fit => "No free home suits {family.name} ({needs(family)}). Free one by a chain."
+    :none_fit => {
+      hint = if street.chains_for(id).is_empty() { "" } else { " Press c for a chain." }
+      "No free home suits {family.name} ({needs(family)}).{hint}"
+    }
     :only_old_fit => "{family.name} is settled, and won't go back to an old block."
     :new_are_farther =>
       "{family.name} is settled, and every free new home that fits is farther from friends."
