@@ -23,8 +23,9 @@ It needs a UTF-8 terminal of at least 80 by 24.
 | Key | What it does |
 |-|-|
 | Arrows, or `hjkl` | Look around |
-| Tab, Shift-Tab | Go to a free home, or while arranging a move, through the list of matches |
+| Tab, Shift-Tab | Go to a free home, or through the list of matches or chains |
 | Enter | On a free home, list who'd take it. On a household, list the homes it would take. Again to move, or Escape to cancel |
+| `c` | On a household, list the best chains of moves that would rehouse it. Enter makes one, and Escape cancels |
 | `b`, then `1` to `4` | Build on spare ground |
 | `d` | Demolish the block under the cursor |
 | `n` | Next year |
@@ -34,6 +35,11 @@ It needs a UTF-8 terminal of at least 80 by 24.
 
 A household in a new home that suits it is settled. It won't go back to an old block, or move
 farther from its friends.
+
+`c` looks at every chain of up to four moves that ends with the household's own, and that moves
+nobody into or within its old block. A row such as `2 moves  ● 34  ill-housed 0` gives the header's
+counts after that chain, and there's a row for each result that no other chain beats. One `u` takes
+a whole chain back.
 
 After a move the cursor rests on the home that was freed, so Enter carries the chain on. Three stars
 need every old block gone, 70% of old neighbors next door, and 90% of households in a home that

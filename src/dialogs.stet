@@ -26,6 +26,7 @@ const keys = """
   arrows  look around (or hjkl)     b  build        u  undo
   tab     go to a free home         d  demolish     f  finish early
   enter   arrange a move            n  next year    q  quit
+  c       find a chain of moves for a household
   """
 
 pub fn help(edit state: App) {

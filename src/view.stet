@@ -165,11 +165,11 @@ fn cursor_keys(edit state: App) {
 
 fn browsing_keys(edit state: App) {
   if ui.is_pressed(:enter, help: "move") { state.begin_move() }
-  if ui.is_pressed(:char('c')) { state.find_chains() }
+  if ui.is_pressed(:char('c'), help: "chain") { state.find_chains() }
   cycle_keys(edit state, help: "free")
   if ui.is_pressed(:char('b'), help: "build") { state.begin_building() }
-  if ui.is_pressed(:char('d'), help: "demolish") { state.demolish() }
-  if ui.is_pressed(:char('n'), help: "next year") { state.end_year() }
+  if ui.is_pressed(:char('d'), help: "wreck") { state.demolish() }
+  if ui.is_pressed(:char('n'), help: "year") { state.end_year() }
   if ui.is_pressed(:char('f')) { state.finish() }
   if ui.is_pressed(:char('u'), help: "undo") { state.undo() }
   if ui.is_pressed(:char('?'), help: "help") { state.mode = :reading_help }

@@ -187,6 +187,12 @@ test "the help fits the smallest screen, and so does the line of keys" {
   expect screen_after("?\r") == screen_after("") and screen_after("").contains("? help  q quit")
 }
 
+test "the line of keys gives c, and then the keys for choosing a chain" {
+  expect screen_after("").lines()[23]
+    == "enter move  c chain  tab free  b build  d wreck  n year  u undo  ? help  q quit"
+  expect screen_after("lc").lines()[23] == "enter make the moves  tab next chain  escape cancel"
+}
+
 // Reads the columns that the help's box covers as one line, so it doesn't matter where they wrap.
 fn help_words() -> Text {
   screen = screens.of(App { ..App.new(8), mode: :reading_help })
@@ -205,6 +211,7 @@ test "the help gives the rule for the settled, every mark and every key, with no
     "arrows look around (or hjkl) b build u undo",
     "tab go to a free home d demolish f finish early",
     "enter arrange a move n next year q quit",
+    "c find a chain of moves for a household",
     "Press Enter to play, and ? to see this again. ───",
   ]
 
