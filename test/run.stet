@@ -1,4 +1,4 @@
-// Plays a whole game on the built program, PROGRAM, on a terminal of its own.
+// Plays estate 8 on the built program, PROGRAM, on a terminal of its own.
 import exec
 import net
 import settings
@@ -6,7 +6,7 @@ import tasks
 import extra/tui
 
 // The keys for each year of a three-star game on estate 8.
-const years = [
+const three_stars = [
   "b3n",
   "n",
   "hhhhhhk\r\rl\rhk\rhj\rlllll\rl\r\rkk\r\rdn",
@@ -24,6 +24,23 @@ const years = [
   "hj\rlk\rk\rllllj\rh\r\rlk\rlll\rl\r\rhhk\r\rdn",
 ]
 
+// These build only towers, and empty the old blocks by chains. They leave twenty homes free in year
+// 12, and the cursor on Gill, whose chains take the longest to find.
+const twenty_free = [
+  "b4n",
+  "n",
+  "llllc\rlkc\rhkc\rljjc\rkkc\rhjc\rdn",
+  "b4n",
+  "n",
+  "llc\rlkc\rjc\rhkc\rljjc\rhc\rdllkc\rhc\rlkc\rjjc\rhc\rdn",
+  "b4b4n",
+  "n",
+  "lllllc\rhkkc\rjjc\rlkc\rkc\rhjc\rdlllllc\rjc\rlkc\rhkc\rljjc\rkkc\rdn",
+  "b4b4n",
+  "n",
+  "lljj",
+]
+
 // Plays the program's output on `screen`, which is a terminal emulator, until that shows `text`.
 fn wait_for(terminal: net.Conn, edit screen: tui.Pane, text: Str) {
   while not screen.frame(0).text().contains(text) {
@@ -32,7 +49,8 @@ fn wait_for(terminal: net.Conn, edit screen: tui.Pane, text: Str) {
   }
 }
 
-fn main() {
+// Presses the keys for each year, and then calls `finish`, which has to quit.
+fn play<E>(years: [Str], finish: fn(net.Conn, edit tui.Pane) fails E) {
   program = settings.program("PROGRAM") else panic("PROGRAM isn't set")
   options = exec.Start {
     input: :terminal,
@@ -52,12 +70,30 @@ fn main() {
     terminal.add(keys.bytes)
   }
 
-  wait_for(terminal, edit screen, "★★★ New walls, and the same old knock at the door.")
-  wait_for(terminal, edit screen, "30 of 38 pairs of old neighbors still live next door")
-  wait_for(terminal, edit screen, "34 of 34 households have a home that suits them")
-  terminal.add("q".bytes)
+  finish(terminal, edit screen)
 
   // Read to the end, since it can't end while the terminal's buffer is full.
   while tasks.limit_waits(10s, () => terminal.next()) is not none {}
   if not exec.wait_for_end(child) is :exited(0) { panic("it didn't end cleanly") }
+}
+
+fn main() {
+  play(three_stars, (terminal, edit screen) => {
+    wait_for(terminal, edit screen, "★★★ New walls, and the same old knock at the door.")
+    wait_for(terminal, edit screen, "30 of 38 pairs of old neighbors still live next door")
+    wait_for(terminal, edit screen, "34 of 34 households have a home that suits them")
+    terminal.add("q".bytes)
+  })
+
+  play(twenty_free, (terminal, edit screen) => {
+    wait_for(terminal, edit screen, "Gill, at ")
+    if screen.frame(0).text().count("┃free") != 20 { panic("twenty homes aren't free") }
+
+    pressed = Clock.monotonic()
+    terminal.add("c".bytes)
+    wait_for(terminal, edit screen, "Chains for Gill")
+    taken = Clock.monotonic() - pressed
+    if taken >= 1s { panic("c took {taken}") }
+    terminal.add("qy".bytes)
+  })
 }
