@@ -4,6 +4,7 @@ import ./designs { Design }
 import ./estate { Id }
 import ./game { Game }
 import ./offers { Move, Offer }
+import ./rules
 import ./words
 
 pub type Direction = up | down | left | right
@@ -133,6 +134,9 @@ pub fn App.find_chains(edit self) {
 
 pub fn App.confirm_chain(edit self) {
   claim is_undoable(old self, self)
+  claim if old @mode is :choosing_chain(chains, row) and chains.get(row) is some(offer) {
+    makes_all_or_none(old self, self, offer.moves)
+  }
 
   if @mode is :choosing_chain(chains, row) { @make_moves(chains[row].moves) }
 }
@@ -140,10 +144,17 @@ pub fn App.confirm_chain(edit self) {
 // Makes all of the moves as one action, or none of them. The cursor goes to the home that the last
 // one freed, so that the chain can go on from there.
 fn App.make_moves(edit self, moves: [Move]) {
+  claim makes_all_or_none(old self, self, moves)
+
   last = moves.last() else panic("a chain has at least one move")
   from = @game.estate.households[last.mover].address
   var next = copy @game
-  for move in moves {
+  for at, move in moves {
+    invariant rules.are_accepted(@game.estate, moves[..at])
+    invariant identical(next.estate, rules.after_moves(@game.estate, moves[..at]))
+    invariant game.takes_no_time(@game, next)
+
+    prove moves[..at + 1][..at] == moves[..at]
     next.move(move.mover, move.to) catch reason {
       return @refuse(words.refusal(@game.estate, move.mover, reason))
     }
@@ -232,6 +243,14 @@ spec fn is_one_step(earlier: App, later: App) -> Bool {
 
 spec fn is_undoable(before: App, after: App) -> Bool {
   is_same_game(before, after) or is_one_step(before, after)
+}
+
+// If each move would be accepted in turn, they're all made, as one step. Otherwise none is.
+spec fn makes_all_or_none(before: App, after: App, moves: [Move]) -> Bool {
+  if not rules.are_accepted(before.game.estate, moves) { return is_same_game(before, after) }
+  is_one_step(before, after)
+    and identical(after.game.estate, rules.after_moves(before.game.estate, moves))
+    and game.takes_no_time(before.game, after.game)
 }
 
 fn App.go_on_to(edit self, take next: Game) { @past.push((replace(edit @game, next), @cursor)) }

@@ -100,7 +100,7 @@ pub fn Game.demolish(edit self, plot: PlotNumber) {
 }
 
 // The calendar, the news and the draws that are still to come are all as they were.
-spec fn takes_no_time(before: Game, after: Game) -> Bool {
+pub spec fn takes_no_time(before: Game, after: Game) -> Bool {
   identical(after, Game { ..before, estate: after.estate, chains: after.chains })
 }
 

@@ -1,6 +1,7 @@
 // What a chain of moves would achieve, and which chains are worth offering to the player.
 import ./blocks { Address }
 import ./estate { Estate, Id }
+import ./rules
 import ./tally
 
 pub const max_moves = 4
@@ -17,6 +18,9 @@ pub data Offer { moves: List<Move>, outcome: Outcome, rank: Rank }
 
 // Weighs a chain by the estate that its moves have left.
 pub fn Offer.of(take moves: List<Move>, after: Estate) -> Offer {
+  proved require every move in moves { after.households.get(Int(move.mover))?.address == move.to }
+  claim result.moves == old moves and rules.promise(result) == rules.merit(result.moves, after)
+
   suited = tally.suited(after)
   outcome = Outcome {
     neighbors: tally.neighbors(after.households).count,
@@ -24,19 +28,35 @@ pub fn Offer.of(take moves: List<Move>, after: Estate) -> Offer {
   }
 
   company = moves.sum(move => after.company(move.mover, move.to))
-  in_new_blocks = moves.count(move => not after.home_of(move.mover).is_old)
-  bedrooms = moves.sum(move => after.home_of(move.mover).bedrooms)
+  var in_new_blocks = 0, bedrooms = 0
+  for at, move in moves {
+    invariant bedrooms == moves[..at].sum(made => rules.bedrooms(after.plots, made.to))
+
+    home = after.home_of(move.mover)
+    if not home.is_old { in_new_blocks += 1 }
+    bedrooms += home.bedrooms
+  }
+
   Offer { outcome, rank: (moves.size, -company, -in_new_blocks, bedrooms), moves }
 }
 
 // Says whether this leaves no reason to offer `other` too.
 fn Offer.is_as_good_as(self, other: Offer) -> Bool {
+  claim result == rules.is_as_good(rules.promise(self), rules.promise(other))
+
   if @outcome == other.outcome { return @rank <= other.rank }
   @outcome.neighbors >= other.outcome.neighbors and @outcome.ill_housed <= other.outcome.ill_housed
 }
 
 // Keeps one chain in `best` for each outcome that's unbeaten so far. The earlier wins a tie.
 pub fn consider(edit best: List<Offer>, take offer: Offer) {
+  claim every kept in best { kept == old offer or (old best).has(kept) }
+  claim if rules.are_unbeaten(old best) { rules.are_unbeaten(best) }
+  claim rules.has_as_good(best, rules.promise(old offer))
+  claim every rival: rules.Merit {
+    if rules.has_as_good(old best, rival) { rules.has_as_good(best, rival) }
+  }
+
   if best.any(kept => kept.is_as_good_as(offer)) { return }
   best.retain(kept => not offer.is_as_good_as(kept))
   best.push(offer)

@@ -54,6 +54,8 @@ pub fn Tally.verdict(self) -> Verdict {
 fn Share.reaches(self, percent: Int) -> Bool { 100 * @count >= percent * @total }
 
 pub fn suited(street: Estate) -> Share {
+  claim result.total == street.households.size and result.count == rules.well_housed(street)
+
   Share {
     count: street.ids().count(id => street.hardship(id) is none),
     total: street.households.size,
