@@ -152,9 +152,7 @@ fn App.make_moves(edit self, moves: [Move]) {
   for at, move in moves {
     invariant rules.are_accepted(@game.estate, moves[..at])
     invariant identical(next.estate, rules.after_moves(@game.estate, moves[..at]))
-    invariant game.takes_no_time(@game, next)
 
-    prove moves[..at + 1][..at] == moves[..at]
     next.move(move.mover, move.to) catch reason {
       return @refuse(words.refusal(@game.estate, move.mover, reason))
     }

@@ -21,7 +21,6 @@ pub fn Estate.chains_for(self, chosen: Id) -> List<Offer> {
   var trial = copy self, best = List<Offer>()
   free = @empty_homes()
   for at, home in free {
-    invariant identical(trial, self) and are_sound(best, self, chosen)
     invariant every chain: List<Move> {
       if rules.is_chain(self, chosen, chain) and free[..at].has(chain[0].to) {
         is_covered(best, self, chain)
@@ -75,7 +74,6 @@ fn Estate.try_chains(
     if made.any(move => move.mover == mover) or @refusal(mover, vacancy) is not none { continue }
 
     moves = made + [Move { mover, to: vacancy }]
-    prove rules.can_follow(start, chosen, made, Move { mover, to: vacancy })
     proof one_more_move(start, chosen, made, Move { mover, to: vacancy })
     freed = replace(edit @households[mover].address, vacancy)
     prove identical(self, rules.after_moves(start, moves))
@@ -137,23 +135,17 @@ proof fn one_more_move(street: Estate, chosen: Id, made: [Move], move: Move) {
     rules.after_moves(street, made + [move]).households.get(Int(each.mover))?.address == each.to
   }
 
-  prove every at in 0..=made.size { (made + [move])[..at] == made[..at] }
-
   movers_arrive(street, chosen, made + [move])
 }
 
+// Nobody moves twice, so each mover is still in the home that it took.
 proof fn movers_arrive(street: Estate, chosen: Id, moves: [Move]) {
   require rules.is_start_of_chain(street, chosen, moves)
   claim every move in moves {
     rules.after_moves(street, moves).households.get(Int(move.mover))?.address == move.to
   }
 
-  if moves.last() is some(last) {
-    earlier = moves[..moves.size - 1]
-    prove every at in 0..earlier.size { earlier[..at] == moves[..at] }
-    prove rules.can_follow(street, chosen, earlier, last)
-    movers_arrive(street, chosen, earlier)
-  }
+  if not moves.is_empty() { movers_arrive(street, chosen, moves[..moves.size - 1]) }
 }
 
 pub proof fn chains_do_no_harm(street: Estate, chosen: Id, chain: [Move]) {
