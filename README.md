@@ -71,8 +71,17 @@ The claims use src/rules.stet, which states the rules without calling the code t
 - A family's size and its need for a step-free home change just as was forecast when a year passes.
 - The counts of old neighbors still next door, friends who share a block, well-housed households
   and old blocks are exact, and the stars follow from them.
-- If a move, a building order, a demolition, a new year or an early finish changes the game, an undo
-  straight afterward puts back the very same game and history as before.
+- Every chain that's found is one to four moves by different households, each into the home just
+  freed but for the first, and each accepted in its turn. Its two counts are the true ones. It
+  rehouses the chosen household, leaves every mover in a home that suits it, and moves nobody into
+  or within that household's old block.
+- One chain is found for each result that no other beats, most old neighbors first, so none is found
+  only when there's none. Of the chains with its result it has the fewest moves, then the greatest
+  nearness to friends, then the most movers in new blocks, and then the fewest bedrooms.
+- A chain is made whole if each move would be accepted, and otherwise not at all. It leaves the same
+  estate as those moves would by hand, and takes no time.
+- If a move, a chain, a building order, a demolition, a new year or an early finish changes the
+  game, one undo straight afterward puts back the very same game and history as before.
 
 The proofs stop at the game's state and its history. They don't cover what the screen shows, or
 which action a key leads to, with which household and plot. They don't say that nothing panics.
@@ -82,12 +91,15 @@ The opening estate is checked as it's made, for one real address each and no sha
 forecast is checked to be a change that the family can undergo.
 
 ## What's only tested
-- The screen. Tests read the closing map, the header, the cards and the lists of matches in many
-  generated games, and compare them with the proved answers.
+- The screen. Tests read the closing map, the header, the cards and the lists of matches and chains
+  in many generated games, and compare them with the proved answers.
 - The keys, by examples and by pressing them at random, early and late in a game. That includes that
   `q` asks first, that looking around leaves the history alone, and that nothing can be moved or
   built once the game is over.
-- Each design's bedrooms, the order of homes that are equally near, the order of takers, and chains.
+- Each design's bedrooms, the order of homes that are equally near, and the order of takers.
+- How moves are counted into chains for the cards and the closing map, and that a chain made with
+  `c` leaves those counts, the notice and the cursor as its moves would by hand.
+- That `c` takes under a second with twenty homes free, in one game on the built program.
 - The words of the help, the verdict and a household's reasons, which reason it gives when several
   are true, and the reason why a demolition is refused.
 - The opening estate, which families change, and that the player can't alter that.
