@@ -1,5 +1,11 @@
 # Notes
 
+## Open questions
+- **May a swap unsettle a settled household?** The ticket for swaps asks only for enough bedrooms
+  and no stairs that can't be climbed. That alone would let a settled household swap back into an
+  old block, or away from its friends, against rule 7. The rule is kept, so it refuses such a swap,
+  in the same words as for a move.
+
 ## Rules that must always hold
 1. Demolition never begins while anyone lives in the block.
 2. Every household has exactly one address, in a block that's standing. Nobody is ever lost.
@@ -16,6 +22,9 @@
 11. No chain for a household beats an offered one, and the game says there's none only when there's
     none.
 12. A chain is made whole or not at all, and one undo puts back the very same game.
+13. A swap exchanges two households' addresses and changes nothing else on the estate, or it isn't
+    made at all.
+14. While a swap is being chosen, Tab offers exactly the households that Enter would swap with.
 
 ## Other rules
 - A household is settled while it's in a new block and its home meets its needs, whatever is
@@ -42,6 +51,17 @@
   the closing map.
 - A chain's moves count as if made by hand, so they can lengthen an earlier chain, and the notice
   and the cursor are as after the last of them. Undoing it puts the cursor on the household.
+- In a swap, each household judges the other's home as it would a free one, with its nearness to
+  friends measured once both have moved. If both refuse, the reason given is that of the household
+  that `s` was pressed on.
+- A swap takes no time and is one step for undo. It's in no chain, so `c` and the counts of moves
+  and chains leave it out.
+- `s` puts the cursor on the first household that it can swap with, by block from the left and then
+  by door number, and Tab follows that order. From anywhere else, Tab and Shift-Tab go to the first.
+  Enter leaves the cursor where it is, and Escape puts it back.
+- While a swap is being chosen, only the arrows, `hjkl`, Tab, Shift-Tab, Enter, Escape and `q` do
+  anything, and a refusal doesn't end the choosing. `s` does nothing while a move or a chain is
+  being chosen, in a dialog, or on the closing map.
 - Next door means across the landing, or directly above or below. Old neighbors are the pairs who
   were next door in year 1, and they count wherever they're next door again.
 - Nearness to friends is the sum of 3 for each friend next door, 2 for one elsewhere in the block
