@@ -43,6 +43,7 @@ pub type Estate { pub readonly plots: Plots, pub readonly households: List<House
   claim every method { rules.keeps_the_settled(old self, self) }
 
 pub type Refusal = no_home | occupied | unfit(Shortfall) | old_block | farther_from_friends
+pub data SwapRefusal { refuser: Id, reason: Refusal }
 pub type Impasse = none_fit | only_old_fit | new_are_farther
 pub type Obstacle = not_spare | not_standing | lived_in(households: Size)
 
@@ -132,12 +133,16 @@ pub fn Estate.refusal(self, id: Id, address: Address) -> Refusal? {
 
   home = @home(address) else return :no_home
   if @occupant(address) is not none { return :occupied }
+  @objection(id, home, () => @company(id, address))
+}
+
+// Says what a household has against a home, whether it would get there by a move or by a swap.
+// `company_there` measures how near its friends would then be.
+fn Estate.objection(self, id: Id, home: Home, company_there: fn() -> Int) -> Refusal? {
   if @households[id].family.shortfall(home) is some(shortfall) { return :unfit(shortfall) }
   if @is_settled(id) {
     if home.is_old { return :old_block }
-    if @company(id, address) < @company(id, @households[id].address) {
-      return :farther_from_friends
-    }
+    if company_there() < @company(id, @households[id].address) { return :farther_from_friends }
   }
 
   none
@@ -212,6 +217,46 @@ pub fn Estate.move(edit self, id: Id, to: Address) {
 
   if @refusal(id, to) is some(reason) { fail reason }
   @households[id].address = to
+}
+
+// The partner may be one of the household's friends, and it moves too.
+fn Estate.company_after_swap(self, id: Id, partner: Id) -> Int {
+  @households[id].friends.sum(friend => {
+    friends_home = @households[if friend == partner { id } else { friend }].address
+    blocks.nearness(@households[partner].address, friends_home).points
+  })
+}
+
+fn Estate.objection_to_swap(self, id: Id, partner: Id) -> SwapRefusal? {
+  reason = try @objection(id, @home_of(partner), () => @company_after_swap(id, partner))
+  SwapRefusal { refuser: id, reason }
+}
+
+// Says who wouldn't swap and why, or returns none if both would. The first household speaks first.
+pub fn Estate.swap_refusal(self, first: Id, second: Id) -> SwapRefusal? {
+  require Int(first) < @households.size, Int(second) < @households.size, first != second
+
+  @objection_to_swap(first, second) else @objection_to_swap(second, first)
+}
+
+// Lists the homes of those that a household can swap with, by plot and then by door.
+pub fn Estate.swap_choices(self, id: Id) -> List<Address> {
+  require Int(id) < @households.size
+
+  blocks.all_addresses().filter(
+    address => @occupant(address) is some(other)
+      and other != id
+      and @swap_refusal(id, other) is none
+  )
+}
+
+pub fn Estate.swap(edit self, first: Id, second: Id) {
+  require Int(first) < @households.size, Int(second) < @households.size, first != second
+
+  if @swap_refusal(first, second) is some(refusal) { fail refusal }
+  (from, to) = (@households[first].address, @households[second].address)
+  @households[first].address = to
+  @households[second].address = from
 }
 
 pub fn Estate.build(edit self, plot: PlotNumber, design: Design, name: Str) {

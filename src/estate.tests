@@ -155,3 +155,67 @@ test "a home is offered first to whoever has friends near it" {
   names = street.takers(at(2, 0, :right)).map(id => street.households[id].family.name)
   expect names == ["Diaz", "Chen", "Khan", "Ruiz"]
 }
+
+test "a swap exchanges two addresses, and nothing else" {
+  var street = small_estate(), expected = small_estate().households
+  (chen, khan) = (id_of(street, "Chen"), id_of(street, "Khan"))
+  street.swap(chen, khan)
+  expected[Int(chen)].address = at(0, 1, :left)
+  expected[Int(khan)].address = at(0, 0, :right)
+  expect street.households == expected and street.plots == small_estate().plots
+}
+
+test "either household can refuse a swap, and if both do, the first gives its reason" {
+  var street = small_estate()
+  (first, second, refuser, reason) = each(
+    ("Chen", "Diaz", "Chen", Shortfall.too_small),
+    ("Diaz", "Chen", "Chen", Shortfall.too_small),
+    ("Diaz", "Khan", "Diaz", Shortfall.stairs),
+    ("Khan", "Diaz", "Khan", Shortfall.too_small),
+  )
+  (a, b) = (id_of(street, first), id_of(street, second))
+  expect street.swap_refusal(a, b)
+    == SwapRefusal { refuser: id_of(street, refuser), reason: :unfit(reason) }
+  expect street.swap(a, b) fails SwapRefusal { .. }
+  expect street == small_estate()
+}
+
+test "a settled household won't swap into an old block, or away from its friends" {
+  var street = small_estate()
+  (chen, diaz, ruiz) = (id_of(street, "Chen"), id_of(street, "Diaz"), id_of(street, "Ruiz"))
+  expect street.swap_refusal(chen, ruiz) == SwapRefusal { refuser: ruiz, reason: :old_block }
+
+  street.move(diaz, at(2, 0, :right))
+  street.move(chen, at(2, 1, :left))
+  expect street.swap_refusal(chen, ruiz)
+    == SwapRefusal { refuser: ruiz, reason: :farther_from_friends }
+}
+
+test "settled friends can swap with each other, since they stay as near" {
+  var street = small_estate()
+  (diaz, ruiz) = (id_of(street, "Diaz"), id_of(street, "Ruiz"))
+  street.move(diaz, at(2, 0, :right))
+  street.swap(diaz, ruiz)
+  expect street.occupant(at(2, 0, :left)) == diaz and street.occupant(at(2, 0, :right)) == ruiz
+}
+
+test "a settled household counts a friend that it swaps with where that friend will be" {
+  var street = small_estate()
+  (chen, khan, ruiz) = (id_of(street, "Chen"), id_of(street, "Khan"), id_of(street, "Ruiz"))
+  street.befriend(chen, khan)
+  street.befriend(chen, ruiz)
+  street.build(1, :walk_up, "Iris")
+  street.pass_year()
+  street.move(chen, at(2, 0, :right))
+  street.move(khan, at(1, 0, :right))
+
+  // Chen would be nearer Diaz by one and farther from Ruiz by two, and Khan would be no nearer.
+  expect street.swap_refusal(chen, khan)
+    == SwapRefusal { refuser: chen, reason: :farther_from_friends }
+}
+
+test "a household can swap only with those who'd agree" {
+  street = small_estate()
+  expect street.swap_choices(id_of(street, "Chen")) == [at(0, 1, :left)]
+  expect street.swap_choices(id_of(street, each("Diaz", "Ruiz"))).is_empty()
+}

@@ -59,6 +59,9 @@ pub fn Game.move(edit self, id: Id, to: Address) {
   }
 }
 
+// A swap frees no home, so it's in no chain.
+pub fn Game.swap(edit self, first: Id, second: Id) { @estate.swap(first, second) }
+
 // Returns the chain of moves that left this home empty.
 pub fn Game.chain_to(self, address: Address) -> Chain? {
   @chains.first_where(chain => chain.vacancy == address)

@@ -21,6 +21,15 @@ test "a refused move starts no chain" {
   expect game.chains.is_empty()
 }
 
+test "a swap takes no time, and neither starts a chain nor carries one on" {
+  var game = small_game()
+  game.move(id_of(game.estate, "Diaz"), at(2, 0, :right))
+  chains = copy game.chains
+  game.swap(id_of(game.estate, "Diaz"), id_of(game.estate, "Ruiz"))
+  expect game.estate.occupant(at(2, 0, :left)) == id_of(game.estate, "Diaz")
+  expect game.chains == chains and game.year == 1
+}
+
 test "demolition ends the chains in a block, and the news tells of the works" {
   var game = small_game()
   game.build(1, :walk_up)
