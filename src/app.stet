@@ -15,6 +15,8 @@ pub type Mode =
   | pairing(anchor: Address)
   // The chains are for the household under the cursor, and `row` is the one that's selected.
   | choosing_chain(chains: List<Offer>, row: Size)
+  // One household has been chosen for a swap, and the cursor picks the other.
+  | swapping(first: Id)
   | choosing_design
   | reading_help
   | quitting
@@ -42,6 +44,15 @@ pub fn App.plot(self) -> Plot { @game.estate.plots[@cursor.plot] }
 
 pub fn App.selected(self) -> Id? { @game.estate.occupant(@cursor) }
 
+// Returns the home where a move or a swap was begun, while its other end is being chosen.
+pub fn App.anchor(self) -> Address? {
+  match @mode {
+    :pairing(anchor) => anchor
+    :swapping(first) => @game.estate.households[first].address
+    else => none
+  }
+}
+
 // The cursor wraps around the ends of the street.
 pub fn App.step(edit self, direction: Direction) {
   has_homes = @plot() is :standing(_)
@@ -65,10 +76,11 @@ fn App.keep_cursor_indoors(edit self) {
   if @plot() is :standing(block) { @cursor.floor = min(@cursor.floor, block.floors.size - 1) }
 }
 
-// Lists the places that are worth going to, best first: the free homes, or while a move is being
-// arranged, the other ends that would be accepted.
+// Lists the places that are worth going to, best first: the free homes, or while a move or a swap
+// is being arranged, the other ends that would be accepted.
 pub fn App.candidates(self) -> List<Address> {
   street = @game.estate
+  if @mode is :swapping(first) { return street.swap_choices(first) }
   :pairing(anchor) = @mode else return street.empty_homes()
   if street.occupant(anchor) is some(id) {
     // A move within an old block gets it no nearer to being empty, so those homes come last.
@@ -165,8 +177,22 @@ fn App.make_moves(edit self, moves: [Move]) {
   @cursor = from
 }
 
+// Returns who would swap with whom, if the cursor were confirmed.
+pub fn App.proposed_swap(self) -> (Id, Id)? {
+  :swapping(first) = @mode else return none
+  second = try @selected()
+  if second == first { none } else { (first, second) }
+}
+
+pub fn App.begin_swap(edit self) {
+  first = @selected() else return @refuse("Choose a household, and press s to swap.")
+  @cursor =
+    @game.estate.swap_choices(first).first() else return @refuse(words.no_swap(@game.estate, first))
+  @mode = :swapping(first)
+}
+
 pub fn App.cancel(edit self) {
-  if @mode is :pairing(anchor) { @cursor = anchor }
+  if @anchor() is some(anchor) { @cursor = anchor }
   @mode = :browsing
 }
 

@@ -2,8 +2,14 @@
 import ./app { App }
 import ./blocks { Address }
 import ./samples { id_of }
-import ./screens
+import ./screens { Screen }
 import ./words
+
+pub fn after(keys: Str) -> App {
+  var state = App.new(8)
+  _ = screens.press(edit state, keys)
+  state
+}
 
 // Moves these households to Holly 1, Holly 2 and so on.
 pub fn holly_with(names: [Str]) -> App {
@@ -22,6 +28,15 @@ pub fn place(state: App, home: Str) -> Address {
 
 pub fn address_of(state: App, name: Str) -> Address {
   state.game.estate.households[id_of(state.game.estate, name)].address
+}
+
+pub fn on(state: App, name: Str) -> App {
+  App { ..state, cursor: address_of(state, name), notice: none }
+}
+
+pub fn press_on(start: App, name: Str, keys: Str) -> Screen {
+  var state = on(start, name)
+  screens.press(edit state, keys)
 }
 
 // Presses Enter to confirm a move, and returns the notice.

@@ -23,6 +23,7 @@ fn side_card(title: Str, children: fn()) { card(title, 9, children) }
 pub fn selection(state: App) {
   street = state.game.estate
   if state.proposal() is some((id, to)) { return proposal(street, id, to) }
+  if state.proposed_swap() is some((first, second)) { return proposed_swap(street, first, second) }
   if state.selected() is some(id) { return household(street, id) }
   match state.plot() {
     :standing(_) => empty_home(state, street.home(state.cursor) else panic("the cursor is indoors"))
@@ -88,6 +89,18 @@ fn proposal(street: Estate, id: Id, to: Address) {
 
     outlook(street, id)
     ui.text(words.friends(street, id, to))
+  })
+}
+
+fn proposed_swap(street: Estate, first: Id, second: Id) {
+  main_card("The swap", () => {
+    ui.label(words.proposal(street, first, street.households[second].address))
+    ui.label(words.proposal(street, second, street.households[first].address))
+    if street.swap_refusal(first, second) is some(refusal) {
+      ui.label(words.refusal(street, refusal.refuser, refusal.reason), style: palette.trouble)
+    } else {
+      ui.label("Yes, they both agree.", style: palette.good)
+    }
   })
 }
 

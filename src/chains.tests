@@ -2,17 +2,11 @@
 import random
 import ./app { App }
 import ./blocks
-import ./by_hand { address_of, holly_with, move, place }
+import ./by_hand { address_of, after, holly_with, move, on, place, press_on }
 import ./planner
 import ./random_play { is_same }
 import ./screens { Screen, press }
 import ./words
-
-fn after(keys: Str) -> App {
-  var state = App.new(8)
-  _ = press(edit state, keys)
-  state
-}
 
 // This leaves both free homes in Cedar.
 fn gray_in_elder() -> App {
@@ -27,23 +21,8 @@ fn only_tran_in_gorse() -> App {
   state
 }
 
-fn on(state: App, name: Str) -> App {
-  App { ..state, cursor: address_of(state, name), notice: none }
-}
-
-fn press_on(start: App, name: Str, keys: Str) -> Screen {
-  var state = on(start, name)
-  press(edit state, keys)
-}
-
-fn card_lines(screen: Screen, column: Int, width: Size) -> List<Text> {
-  List
-    .filled_by(5, line => screen.at(column, 16 + line, width).words().list().join(" "))
-    .filter(line => not line.is_empty())
-}
-
-fn moves(screen: Screen) -> List<Text> { card_lines(screen, 2, 40) }
-fn rows(screen: Screen) -> List<Text> { card_lines(screen, 46, 32) }
+fn moves(screen: Screen) -> List<Text> { screen.card_lines(2, 40) }
+fn rows(screen: Screen) -> List<Text> { screen.card_lines(46, 32) }
 
 test "c lists a household's chains, and gives the moves in order" {
   screen = press_on(App.new(8), "Vega", "c")

@@ -30,6 +30,12 @@ pub fn Screen.shows(self, text: Str) -> Bool {
   any row in 0..@rows.size { @row(row).contains(text) }
 }
 
+pub fn Screen.card_lines(self, column: Int, width: Size) -> List<Text> {
+  List
+    .filled_by(5, line => @at(column, 16 + line, width).words().list().join(" "))
+    .filter(line => not line.is_empty())
+}
+
 // This is the line below the cards.
 pub fn Screen.notice(self) -> Text { @row(22).trim() }
 

@@ -71,6 +71,7 @@ fn play(edit state: App, street_rows: Size) {
     :browsing => browsing_keys(edit state)
     :pairing(_) => pairing_keys(edit state)
     :choosing_chain(_, _) => chain_keys(edit state)
+    :swapping(_) => swap_keys(edit state)
     :choosing_design => dialogs.choose_design(edit state)
     :reading_help => dialogs.help(edit state)
     :quitting => dialogs.confirm_quit(edit state)
@@ -103,6 +104,10 @@ fn advice(state: App) -> Text {
     return "Each row gives the counts after that chain. ● is old neighbors next door."
   }
 
+  if state.mode is :swapping(first) {
+    return "Pick who swaps with {words.name(state.game.estate, first)}, with Tab or arrows."
+  }
+
   if state.mode is not :pairing(_) { return words.advice(state.game) }
   "Pick with Tab or arrows. ♥ is how near friends are, ● counts old neighbors."
 }
@@ -129,17 +134,18 @@ fn header(state: App) {
 }
 
 // Picks out the cursor, and the friends and old neighbors of the household that it's about. While a
-// move is being arranged, whatever would be refused fades, and so does whatever is outside a chain.
+// move or a swap is being arranged, whatever would be refused fades, and so does whatever is
+// outside a chain.
 fn emphasis(state: App, candidates: [Address], address: Address) -> Emphasis {
   if address == state.cursor { return :cursor }
   if state.mode is :choosing_chain(chains, row) {
     return if chains[row].moves.any(move => move.to == address) { :chosen } else { :faded }
   }
 
-  :pairing(anchor) = state.mode else return tie(state.game.estate, state.selected(), address)
+  street = state.game.estate
+  anchor = state.anchor() else return tie(street, state.selected(), address)
   if address == anchor { return :chosen }
 
-  street = state.game.estate
   found = tie(street, street.occupant(anchor) else state.selected(), address)
   if found is :plain and not candidates.has(address) { :faded } else { found }
 }
@@ -166,6 +172,7 @@ fn cursor_keys(edit state: App) {
 fn browsing_keys(edit state: App) {
   if ui.is_pressed(:enter, help: "move") { state.begin_move() }
   if ui.is_pressed(:char('c'), help: "chain") { state.find_chains() }
+  if ui.is_pressed(:char('s')) { state.begin_swap() }
   cycle_keys(edit state, help: "free")
   if ui.is_pressed(:char('b'), help: "build") { state.begin_building() }
   if ui.is_pressed(:char('d'), help: "wreck") { state.demolish() }
@@ -186,6 +193,12 @@ fn pairing_keys(edit state: App) {
 fn chain_keys(edit state: App) {
   if ui.is_pressed(:enter, help: "make the moves") { state.confirm_chain() }
   cycle_keys(edit state, help: "next chain")
+  if ui.is_pressed(:escape, help: "cancel") { state.cancel() }
+  if ui.is_pressed(:char('q')) { dialogs.ask_to_quit(edit state) }
+}
+
+fn swap_keys(edit state: App) {
+  cycle_keys(edit state, help: "next household")
   if ui.is_pressed(:escape, help: "cancel") { state.cancel() }
   if ui.is_pressed(:char('q')) { dialogs.ask_to_quit(edit state) }
 }

@@ -227,8 +227,9 @@ fn quits(keys: Str) -> Bool {
 }
 
 test "q asks first, if there's a game to lose" {
-  expect quits(each("q", "?q", "\t\rq", "lcq", "b1qy", "b1lcqy"))
-  expect not quits(each("b1q", "b1qny", "b1lcq"))
+  expect quits(each("q", "?q", "\t\rq", "lcq", "lsq", "b1qy", "b1lcqy", "b1lsqy"))
+  expect not quits(each("b1q", "b1qny", "b1lcq", "b1lsq"))
+  expect screen_after("b1ls").contains("The swap") and screen_after("b1lsqn") == screen_after("b1l")
   expect screen_after("b1qn") == screen_after("b1")
 }
 

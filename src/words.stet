@@ -98,6 +98,8 @@ pub fn no_chain(street: Estate, id: Id) -> Text {
   "No chain of up to {offers.max_moves} moves works for {name(street, id)}."
 }
 
+pub fn no_swap(street: Estate, id: Id) -> Text { "Nobody can swap with {name(street, id)}." }
+
 pub fn obstacle(reason: Obstacle) -> Text {
   match reason {
     :not_spare => "That ground isn't spare."
