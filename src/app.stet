@@ -191,6 +191,18 @@ pub fn App.begin_swap(edit self) {
   @mode = :swapping(first)
 }
 
+pub fn App.confirm_swap(edit self) {
+  (first, second) = @proposed_swap() else return @refuse("A swap needs two households.")
+  var next = copy @game
+  next.swap(first, second) catch refusal {
+    return @refuse(words.refusal(@game.estate, refusal.refuser, refusal.reason))
+  }
+
+  @go_on_to(next)
+  @notice = Notice { text: words.swapped(@game.estate, first, second) }
+  @mode = :browsing
+}
+
 pub fn App.cancel(edit self) {
   if @anchor() is some(anchor) { @cursor = anchor }
   @mode = :browsing

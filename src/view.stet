@@ -198,6 +198,7 @@ fn chain_keys(edit state: App) {
 }
 
 fn swap_keys(edit state: App) {
+  if ui.is_pressed(:enter, help: "swap") { state.confirm_swap() }
   cycle_keys(edit state, help: "next household")
   if ui.is_pressed(:escape, help: "cancel") { state.cancel() }
   if ui.is_pressed(:char('q')) { dialogs.ask_to_quit(edit state) }

@@ -57,6 +57,10 @@ pub fn move(street: Estate, id: Id, from: Address) -> Text {
   "{moved}, which frees {address(street, from)}."
 }
 
+pub fn swapped(street: Estate, first: Id, second: Id) -> Text {
+  "{name(street, first)} and {name(street, second)} swapped homes."
+}
+
 // A free home's card has room for this many names.
 const named_movers = 10
 
