@@ -23,9 +23,10 @@ It needs a UTF-8 terminal of at least 80 by 24.
 | Key | What it does |
 |-|-|
 | Arrows, or `hjkl` | Look around |
-| Tab, Shift-Tab | Go to a free home, or through the list of matches or chains |
+| Tab, Shift-Tab | Go to a free home, or through the matches, the chains or the partners for a swap |
 | Enter | On a free home, list who'd take it. On a household, list the homes it would take. Again to move, or Escape to cancel |
 | `c` | On a household, list the best chains of moves that would rehouse it. Enter makes one, and Escape cancels |
+| `s` | On a household, choose another to swap homes with. Enter swaps them, and Escape cancels |
 | `b`, then `1` to `4` | Build on spare ground |
 | `d` | Demolish the block under the cursor |
 | `n` | Next year |
@@ -40,6 +41,10 @@ farther from its friends.
 nobody into or within its old block. A row such as `2 moves  ● 34  ill-housed 0` gives the header's
 counts after that chain, and there's a row for each result that no other chain beats. One `u` takes
 a whole chain back.
+
+A swap moves two households at once, and needs no free home. Each has to accept the other's home as
+it would a free one, so a settled household won't swap into an old block, or end up farther from its
+friends. A swap frees no home, so it's in no chain.
 
 After a move the cursor rests on the home that was freed, so Enter carries the chain on. Three stars
 need every old block gone, 70% of old neighbors next door, and 90% of households in a home that

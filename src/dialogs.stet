@@ -27,6 +27,7 @@ const keys = """
   tab     go to a free home         d  demolish     f  finish early
   enter   arrange a move            n  next year    q  quit
   c       find a chain of moves for a household
+  s       swap a household's home with another's
   """
 
 pub fn help(edit state: App) {

@@ -47,6 +47,11 @@ test "the main card gives both moves" {
     == ["Vega: Elder 5 → Ash 4", "Ford: Ash 4 → Elder 5", "Yes, they both agree."]
 }
 
+test "the line of keys gives those for choosing a swap" {
+  expect press_on(App.new(8), "Vega", "s").row(23).trim()
+    == "enter swap  tab next household  escape cancel"
+}
+
 test "the street picks out both households, and fades those who can't swap" {
   state = begun(App.new(8), "Vega")
   screen = screens.of(state)

@@ -212,6 +212,7 @@ test "the help gives the rule for the settled, every mark and every key, with no
     "tab go to a free home d demolish f finish early",
     "enter arrange a move n next year q quit",
     "c find a chain of moves for a household",
+    "s swap a household's home with another's",
     "Press Enter to play, and ? to see this again. ───",
   ]
 
