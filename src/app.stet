@@ -1,7 +1,7 @@
 // The state of the interface, and what the player can do to it. It knows nothing of keys or cells.
 import ./blocks { Address, Plot, plot_count }
 import ./designs { Design }
-import ./estate { Id }
+import ./estate { Household, Id }
 import ./game { Game }
 import ./offers { Move, Offer }
 import ./rules
@@ -79,6 +79,12 @@ fn App.keep_cursor_indoors(edit self) {
 // Lists the places that are worth going to, best first: the free homes, or while a move or a swap
 // is being arranged, the other ends that would be accepted.
 pub fn App.candidates(self) -> List<Address> {
+  claim if @mode is :swapping(first) {
+    every place: Address {
+      result.has(place) == rules.has_partner_at(@game.estate, @game.estate.households[first], place)
+    }
+  }
+
   street = @game.estate
   if @mode is :swapping(first) { return street.swap_choices(first) }
   :pairing(anchor) = @mode else return street.empty_homes()
@@ -192,6 +198,12 @@ pub fn App.begin_swap(edit self) {
 }
 
 pub fn App.confirm_swap(edit self) {
+  claim is_undoable(old self, self)
+  claim if old @mode is :swapping(first)
+      and (old @game).estate.households.get(Int(first)) is some(mover) {
+    swaps_or_does_nothing(old self, self, mover)
+  }
+
   (first, second) = @proposed_swap() else return @refuse("A swap needs two households.")
   var next = copy @game
   next.swap(first, second) catch refusal {
@@ -287,6 +299,19 @@ spec fn makes_all_or_none(before: App, after: App, moves: [Move]) -> Bool {
   is_one_step(before, after)
     and identical(after.game.estate, rules.after_moves(before.game.estate, moves))
     and game.takes_no_time(before.game, after.game)
+}
+
+// If the cursor is on a household that can swap with `mover`, they swap, as one step. Otherwise
+// nothing is done.
+spec fn swaps_or_does_nothing(before: App, after: App, mover: Household) -> Bool {
+  street = before.game.estate
+  if not rules.has_partner_at(street, mover, before.cursor) { return is_same_game(before, after) }
+  is_one_step(before, after)
+    and game.changes_only_estate(before.game, after.game)
+    and any partner in street.households {
+      partner.address == before.cursor
+        and rules.is_one_swap(street, after.game.estate, mover, partner)
+    }
 }
 
 fn App.go_on_to(edit self, take next: Game) { @past.push((replace(edit @game, next), @cursor)) }

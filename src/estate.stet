@@ -221,6 +221,9 @@ pub fn Estate.move(edit self, id: Id, to: Address) {
 
 // The partner may be one of the household's friends, and it moves too.
 fn Estate.company_after_swap(self, id: Id, partner: Id) -> Int {
+  require Int(id) < @households.size, Int(partner) < @households.size
+  claim result == rules.nearness_after_swap(self, @households[id], @households[partner])
+
   @households[id].friends.sum(friend => {
     friends_home = @households[if friend == partner { id } else { friend }].address
     blocks.nearness(@households[partner].address, friends_home).points
@@ -236,12 +239,26 @@ fn Estate.objection_to_swap(self, id: Id, partner: Id) -> SwapRefusal? {
 pub fn Estate.swap_refusal(self, first: Id, second: Id) -> SwapRefusal? {
   require Int(first) < @households.size, Int(second) < @households.size, first != second
 
+  spec a = @households[first]
+  spec b = @households[second]
+  claim (result is none) == rules.can_swap(self, a, b)
+  claim if result is some(refusal) {
+    if rules.accepts_swap(self, a, b) {
+      refusal.refuser == second and rules.is_true_swap_reason(self, b, a, refusal.reason)
+    } else {
+      refusal.refuser == first and rules.is_true_swap_reason(self, a, b, refusal.reason)
+    }
+  }
+
   @objection_to_swap(first, second) else @objection_to_swap(second, first)
 }
 
 // Lists the homes of those that a household can swap with, by plot and then by door.
 pub fn Estate.swap_choices(self, id: Id) -> List<Address> {
   require Int(id) < @households.size
+  claim every address: Address {
+    result.has(address) == rules.has_partner_at(self, @households[id], address)
+  }
 
   blocks.all_addresses().filter(
     address => @occupant(address) is some(other)
@@ -252,6 +269,11 @@ pub fn Estate.swap_choices(self, id: Id) -> List<Address> {
 
 pub fn Estate.swap(edit self, first: Id, second: Id) {
   require Int(first) < @households.size, Int(second) < @households.size, first != second
+
+  spec a = (old self).households[first]
+  spec b = (old self).households[second]
+  claim succeeds == rules.can_swap(old self, a, b)
+  claim if succeeds { rules.is_one_swap(old self, self, a, b) } else { identical(self, old self) }
 
   if @swap_refusal(first, second) is some(refusal) { fail refusal }
   (from, to) = (@households[first].address, @households[second].address)

@@ -60,7 +60,22 @@ pub fn Game.move(edit self, id: Id, to: Address) {
 }
 
 // A swap frees no home, so it's in no chain.
-pub fn Game.swap(edit self, first: Id, second: Id) { @estate.swap(first, second) }
+pub fn Game.swap(edit self, first: Id, second: Id) {
+  require Int(first) < @estate.households.size, Int(second) < @estate.households.size
+  require first != second
+
+  spec a = (old @estate).households[first]
+  spec b = (old @estate).households[second]
+  claim succeeds == rules.can_swap(old @estate, a, b)
+  claim if succeeds { rules.is_one_swap(old @estate, @estate, a, b) }
+  claim if succeeds { changes_only_estate(old self, self) } else { identical(self, old self) }
+
+  @estate.swap(first, second)
+}
+
+pub spec fn changes_only_estate(before: Game, after: Game) -> Bool {
+  identical(after, Game { ..before, estate: after.estate })
+}
 
 // Returns the chain of moves that left this home empty.
 pub fn Game.chain_to(self, address: Address) -> Chain? {

@@ -78,6 +78,56 @@ pub spec fn is_true_reason(street: Estate, mover: Household, to: Address, reason
   }
 }
 
+// The households once `a` and `b` have each other's address.
+spec fn exchanged(households: [Household], a: Household, b: Household) -> [Household] {
+  households.map(household => if household.address == a.address {
+    Household { ..household, address: b.address }
+  } else if household.address == b.address {
+    Household { ..household, address: a.address }
+  } else {
+    household
+  })
+}
+
+pub spec fn nearness_after_swap(street: Estate, mover: Household, partner: Household) -> Int {
+  nearness_to_friends(exchanged(street.households, mover, partner), mover.friends, partner.address)
+}
+
+spec fn loses_friends_by_swap(street: Estate, mover: Household, partner: Household) -> Bool {
+  nearness_after_swap(street, mover, partner)
+    < nearness_to_friends(street.households, mover.friends, mover.address)
+}
+
+pub spec fn accepts_swap(street: Estate, mover: Household, partner: Household) -> Bool {
+  is_step_back =
+    is_in_old_block(street.plots, partner.address) or loses_friends_by_swap(street, mover, partner)
+  meets_needs(street.plots, mover.family, partner.address)
+    and not (is_settled(street.plots, mover) and is_step_back)
+}
+
+pub spec fn can_swap(street: Estate, a: Household, b: Household) -> Bool {
+  a.address != b.address and accepts_swap(street, a, b) and accepts_swap(street, b, a)
+}
+
+// Somebody lives at `place` who can swap with this household.
+pub spec fn has_partner_at(street: Estate, mover: Household, place: Address) -> Bool {
+  any other in street.households { other.address == place and can_swap(street, mover, other) }
+}
+
+pub spec fn is_true_swap_reason(
+  street: Estate,
+  mover: Household,
+  partner: Household,
+  reason: Refusal,
+) -> Bool {
+  match reason {
+    :no_home | :occupied => false
+    :unfit(_) | :old_block => is_true_reason(street, mover, partner.address, reason)
+    :farther_from_friends =>
+      is_settled(street.plots, mover) and loses_friends_by_swap(street, mover, partner)
+  }
+}
+
 // No two of these reasons for having nowhere to go are true at once.
 pub spec fn is_true_impasse(street: Estate, mover: Household, reason: Impasse) -> Bool {
   has_fit = any to: Address { is_free_and_fits(street, mover, to) }
@@ -111,10 +161,13 @@ pub spec fn loses_nobody(before: Estate, after: Estate) -> Bool {
   }
 }
 
+// A household changes its address only by a move that it accepts, or a swap that both accept.
 pub spec fn moves_only_the_willing(before: Estate, after: Estate) -> Bool {
   every at, was in before.households {
     if after.households.get(at) is some(now) and now.address != was.address {
-      accepts(before, was, now.address)
+      accepts(before, was, now.address) or any partner in before.households {
+        can_swap(before, was, partner) and is_one_swap(before, after, was, partner)
+      }
     }
   }
 }
@@ -146,6 +199,11 @@ pub spec fn is_one_move(before: Estate, after: Estate, mover: Id, to: Address) -
     and every at, was in before.households {
       after.households[at] == if at == Int(mover) { Household { ..was, address: to } } else { was }
     }
+}
+
+// Two households have each other's address, and nothing else on the estate has changed.
+pub spec fn is_one_swap(before: Estate, after: Estate, a: Household, b: Household) -> Bool {
+  after.plots == before.plots and after.households == exchanged(before.households, a, b)
 }
 
 pub spec fn changes_only_plot(before: Estate, after: Estate, plot: PlotNumber) -> Bool {
