@@ -96,4 +96,12 @@ fn main() {
     if taken >= 1s { panic("c took {taken}") }
     terminal.add("qy".bytes)
   })
+
+  play([], (terminal, edit screen) => {
+    terminal.add("hhhhkks".bytes)
+    wait_for(terminal, edit screen, "Ford: Ash 4 → Elder 5")
+    terminal.add("\r".bytes)
+    wait_for(terminal, edit screen, "Vega and Ford swapped homes.")
+    terminal.add("qy".bytes)
+  })
 }
