@@ -61,12 +61,17 @@ The claims use src/rules.stet, which states the rules without calling the code t
   the passing years move nobody and lose nobody.
 - Spare ground can always be built on. Building and demolition change only their own plot. Ordering
   either, or a move, leaves the year and the forecasts as they were.
-- A household moves only to a free home with enough bedrooms and no stairs that it can't climb. It
-  accepts every such home, unless it's settled and the home is in an old block or farther from its
-  friends. Its reason for refusing a home is a true one, and so is its reason for having nowhere to
-  go.
-- Undo aside, a settled household stays settled until its own needs change, and no move of its own
-  takes it farther from its friends. A friend can still move away from it.
+- Swaps aside, a household moves only to a free home with enough bedrooms and no stairs that it
+  can't climb. It accepts every such home, unless it's settled and the home is in an old block or
+  farther from its friends. Its reason for refusing a home is a true one, and so is its reason for
+  having no free home to go to.
+- A swap is made exactly when each household would accept the other's home by those rules, with its
+  friends where they'd be afterward. It exchanges their two addresses, and changes nothing else on
+  the estate, nor the year or the chains. A refused swap changes nothing, and its reason is a true
+  one, and the first household's if both refuse.
+- The households that are listed for a swap are exactly those with whom it would be made.
+- Undo aside, a settled household stays settled until its own needs change, and no move or swap of
+  its own takes it farther from its friends. A friend can still move away from it.
 - Nearness counts every friend once: 3 next door, 2 elsewhere in the block and 1 in the next block.
   A household's favorite is the nearest of all the homes that it would accept. A free home's takers
   are exactly those who'd accept it. Friendship is mutual, and lasts the whole game.
@@ -85,8 +90,8 @@ The claims use src/rules.stet, which states the rules without calling the code t
   nearness to friends, then the most movers in new blocks, and then the fewest bedrooms.
 - A chain is made whole if each move would be accepted, and otherwise not at all. It leaves the same
   estate as those moves would by hand, and takes no time.
-- If a move, a chain, a building order, a demolition, a new year or an early finish changes the
-  game, one undo straight afterward puts back the very same game and history as before.
+- If a move, a chain, a swap, a building order, a demolition, a new year or an early finish changes
+  the game, one undo straight afterward puts back the very same game and history as before.
 
 The proofs stop at the game's state and its history. They don't cover what the screen shows, or
 which action a key leads to, with which household and plot. They don't say that nothing panics.
@@ -102,6 +107,8 @@ forecast is checked to be a change that the family can undergo.
   `q` asks first, that looking around leaves the history alone, and that nothing can be moved or
   built once the game is over.
 - Each design's bedrooms, the order of homes that are equally near, and the order of takers.
+- That Tab goes through a swap's whole list, by block and then by door, and that the swap's card and
+  notices agree with a slow model in many generated games.
 - How moves are counted into chains for the cards and the closing map, and that a chain made with
   `c` leaves those counts, the notice and the cursor as its moves would by hand.
 - That `c` takes under a second with twenty homes free, in one game on the built program.
