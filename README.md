@@ -54,47 +54,66 @@ the same estate again and `e` goes on to the next.
 ## What's proved
 The claims use src/rules.stet, which states the rules without calling the code that it judges.
 
+Blocks and years:
 - Demolition begins only on an empty block, and an empty one that's standing can always be
-  demolished. No step of a game alters a block that anyone lives in.
+  demolished. Nothing alters a block that anyone lives in.
+- Spare ground can always be built on. A lift house and a tower have a lift, and take two years to
+  build. The other designs have none, and take one year. A demolition takes one year too.
+- Building and demolition change only their own plot. Neither they nor the passing years move or
+  lose anybody.
+- Ordering work or making a move leaves the year and the forecasts as they were. When a year passes,
+  a family's size and its need for a step-free home change just as was forecast.
+- The funding runs out after year 15. The game can be finished sooner once the old blocks are gone,
+  and not before.
+
+Homes and moves:
 - Every household has one address, in a block that's standing, and no apartment holds two.
-- A move changes one household's address and nothing else on the estate. Building, demolition and
-  the passing years move nobody and lose nobody.
-- Spare ground can always be built on. Building and demolition change only their own plot. Ordering
-  either, or a move, leaves the year and the forecasts as they were.
-- Swaps aside, a household moves only to a free home with enough bedrooms and no stairs that it
-  can't climb. It accepts every such home, unless it's settled and the home is in an old block or
-  farther from its friends. Its reason for refusing a home is a true one, and so is its reason for
-  having no free home to go to.
-- A swap is made exactly when each household would accept the other's home by those rules, with its
-  friends where they'd be afterward. It exchanges their two addresses, and changes nothing else on
-  the estate, nor the year or the chains. A refused swap changes nothing, and its reason is a true
-  one, and the first household's if both refuse.
-- The households that are listed for a swap are exactly those with whom it would be made.
-- Undo aside, a settled household stays settled until its own needs change, and no move or swap of
-  its own takes it farther from its friends. A friend can still move away from it.
-- Nearness counts every friend once: 3 next door, 2 elsewhere in the block and 1 in the next block.
-  A household's favorite is the nearest of all the homes that it would accept. A free home's takers
-  are exactly those who'd accept it. Friendship is mutual, and lasts the whole game.
-- A lift house and a tower have a lift, and take two years to build. The other designs have none,
-  and take one year, as a demolition does. The funding runs out after year 15, and the game can be
-  finished sooner exactly when the old blocks are gone.
-- A family's size and its need for a step-free home change just as was forecast when a year passes.
-- The counts of old neighbors still next door, friends who share a block, well-housed households
-  and old blocks are exact, and the stars follow from them.
-- Every chain that's found is one to four moves by different households, each into the home just
-  freed but for the first, and each accepted in its turn. Its two counts are the true ones. It
-  rehouses the chosen household, leaves every mover in a home that suits it, and moves nobody into
-  or within that household's old block.
-- One chain is found for each result that no other beats, most old neighbors first, so none is found
-  only when there's none. Of the chains with its result it has the fewest moves, then the greatest
+- A move changes one household's address and nothing else on the estate.
+- A household moves only to a free home with enough bedrooms and no stairs that it can't climb. It
+  accepts every such home, unless it's settled and the home is in an old block or farther from its
+  friends.
+- A household's reason for refusing a home or a swap is true. So is its reason for having no free
+  home to go to.
+- A settled household stays settled until its own needs change, or you undo. No move or swap of its
+  own takes it farther from its friends, though a friend can still move away from it.
+- Nearness to friends counts each friend once: 3 next door, 2 elsewhere in the block and 1 in the
+  next block. Friendship is mutual, and lasts the whole game.
+- Of the free homes that a household would accept, none is nearer its friends than its favorite. A
+  free home's takers are exactly those who'd accept it.
+
+Swaps:
+- A swap is made if each household would accept the other's home as it would a free one, and not
+  otherwise. Nearness to friends is measured once both have moved.
+- It exchanges their two addresses, and changes nothing else on the estate, nor the year or the
+  chains. A refused swap changes nothing. If both refuse, the reason is that of the household that
+  began the swap.
+- The partners that are found for a household are exactly those that it can swap with.
+
+Chains:
+- Every chain that's found is one to four moves by different households, and ends by rehousing the
+  chosen one. The first move is into a free home, and each later one into the home just freed.
+- Each mover accepts in its turn, and ends up in a home that suits it. If the chosen household lives
+  in an old block, nobody moves into or within that block.
+- A chain's result is its counts of old neighbors and ill-housed, and both are true. One result
+  beats another if it's better on one count and no worse on the other.
+- One chain is found for each unbeaten result, most old neighbors first. If any chain of up to four
+  moves would work, at least one is found.
+- Among chains with the same result, the one that's found has the fewest moves, then the greatest
   nearness to friends, then the most movers in new blocks, and then the fewest bedrooms.
 - A chain is made whole if each move would be accepted, and otherwise not at all. It leaves the same
   estate as those moves would by hand, and takes no time.
-- If a move, a chain, a swap, a building order, a demolition, a new year or an early finish changes
-  the game, one undo straight afterward puts back the very same game and history as before.
+
+The score and undo:
+- The counts of old neighbors still next door, friends who share a block, well-housed households
+  and old blocks are exact, and the stars follow from them. Old neighbors are counted from each
+  household's first address, which never changes. That it's recorded rightly is only tested.
+- One undo straight after a move, a chain, a swap, a building order, a demolition, a new year or an
+  early finish puts back the very same game and history as before.
 
 The proofs stop at the game's state and its history. They don't cover what the screen shows, or
-which action a key leads to, with which household and plot. They don't say that nothing panics.
+which action a key leads to, with which household and plot. So it's only tested that a refusal's
+notice gives the proved reason, and that Tab reaches every partner and chain that was found. The
+proofs don't say that nothing panics.
 
 ## What's checked as it runs
 The opening estate is checked as it's made, for one real address each and no shared apartment. A
