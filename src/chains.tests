@@ -162,6 +162,58 @@ test "a chain that empties an old block calls for the wrecking ball" {
   expect press(edit state, "d").shows("Gorse, coming down")
 }
 
+test "no chain refills an old block that has just been emptied" {
+  var state = after("b4nn")
+  for (name, home) in [
+    ("Ruiz", "Elder 1"),
+    ("Ford", "Holly 2"),
+    ("Park", "Holly 3"),
+    ("Toth", "Holly 4"),
+    ("Chen", "Holly 1"),
+    ("Webb", "Holly 5"),
+  ] {
+    state = on(state, name)
+    _ = press(edit state, "c\r")
+    expect address_of(state, name) == place(state, home)
+  }
+
+  state = on(state, "Bell")
+  screen = press(edit state, "c")
+  expect rows(screen) == ["3 moves ● 32 ill-housed 1", "4 moves ● 26 ill-housed 0"]
+  expect moves(screen)
+    == ["Ford: Holly 2 → Holly 6", "Chen: Holly 1 → Holly 2", "Bell: Cedar 3 → Holly 1"]
+
+  _ = press(edit state, "\r")
+  state.cursor = place(state, "Ash 1")
+  expect press(edit state, "d").shows("Ash, coming down")
+}
+
+// This leaves no home free but those in Ash.
+fn ash_emptied_by_hand() -> App {
+  var state = after("b2n")
+  for (name, home) in [
+    ("Ruiz", "Elder 1"),
+    ("Ford", "Holly 3"),
+    ("Park", "Holly 2"),
+    ("Toth", "Holly 1"),
+    ("Chen", "Holly 4"),
+    ("Webb", "Cedar 5"),
+  ] {
+    move(edit state, name, home)
+  }
+
+  state
+}
+
+test "there's no chain if only an empty old block has room, until somebody moves in by hand" {
+  var state = ash_emptied_by_hand()
+  expect press_on(state, "Bell", "c").notice() == "No chain of up to 4 moves works for Bell."
+
+  move(edit state, "Bell", "Ash 4")
+  screen = press_on(state, "Shah", "c")
+  expect rows(screen) == ["1 move ● 31 ill-housed 0"] and moves(screen) == ["Shah: Cedar 4 → Ash 6"]
+}
+
 type Year = Int where 1 <= it <= 15
 
 test "a chain keeps its row's promise, and does just what its card's moves do by hand" (
