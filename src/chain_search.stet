@@ -152,6 +152,7 @@ pub proof fn chains_do_no_harm(street: Estate, chosen: Id, chain: [Move]) {
   require rules.is_chain(street, chosen, chain)
   claim rules.are_accepted(street, chain)
   claim rules.rehouses_harmlessly(street, rules.after_moves(street, chain), chosen)
+  claim rules.holds_up_no_demolition(street, rules.after_moves(street, chain))
 
   movers_arrive(street, chosen, chain)
 }

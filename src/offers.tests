@@ -47,13 +47,13 @@ fn score(after: Estate, moves: [Move]) -> Score {
 fn every_chain(
   street: Estate,
   chosen: Id,
-  barred: PlotNumber?,
+  barred: [PlotNumber],
   made: [Move],
   homes: [Address],
 ) -> List<(List<Move>, Score)> {
   var found = List<(List<Move>, Score)>()
   movers: List<Id> = if made.size == 3 { [chosen] } else { street.ids() }
-  for to in homes.filter(home => home.plot != barred) {
+  for to in homes.filter(home => not barred.has(home.plot)) {
     for mover in movers.filter(id => made.all(move => move.mover != id)) {
       var next = copy street
       next.move(mover, to) catch _ { continue }
@@ -75,7 +75,12 @@ fn beats(a: (Int, Int), b: (Int, Int)) -> Bool {
 
 fn expect_best_offered(street: Estate, chosen: Id) {
   own_plot = street.households[chosen].address.plot
-  barred: PlotNumber? = if street.home_of(chosen).is_old { own_plot } else { none }
+  var barred = List<PlotNumber>()
+  for number, plot in street.plots {
+    is_old = plot is :standing(block) and block.is_old
+    if is_old and (number == own_plot or street.households_in(number) == 0) { barred.push(number) }
+  }
+
   chains = every_chain(street, chosen, barred, [], street.empty_homes())
   results = Set.of(chains.map(chain => chain.1.counts)).keys()
   unbeaten = results.filter(counts => not results.any(other => beats(other, counts)))
@@ -101,4 +106,14 @@ test "the preferred chain is offered for each unbeaten result, and no other" (
   var rng = random.new(seed)
   street = planner.game_in(seed, year).estate
   for chosen in rng.sample(street.ids(), 2) { expect_best_offered(street, chosen) }
+}
+
+test "with an old block empty, the best of the chains that keep out of it are offered" (
+  seed: u32,
+  year: Year,
+) {
+  set_time_limit(120s)
+  var rng = random.new(seed)
+  played = planner.with_old_block_emptied(planner.game_in(seed, year), edit rng) else return
+  for chosen in rng.sample(played.estate.ids(), 4) { expect_best_offered(played.estate, chosen) }
 }

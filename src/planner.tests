@@ -35,6 +35,16 @@ pub fn game_in(seed: u32, year: Int) -> Game {
   current
 }
 
+// Empties one of the old blocks, if it can, and leaves it standing.
+pub fn with_old_block_emptied(current: Game, edit rng: Rng) -> Game? {
+  for plot in 0..plot_count {
+    if not (current.estate.plots[plot] is :standing(block) and block.is_old) { continue }
+    if emptied(current, plot, edit rng) is some(next) { return next }
+  }
+
+  none
+}
+
 fn play(seed: u32, edit rng: Rng, until: Int? = none) -> Game {
   var current = Game.new(seed)
   while not current.is_over and current.year != until {
@@ -60,14 +70,16 @@ fn best_clearance(current: Game, edit rng: Rng) -> Game? {
     if not (current.estate.plots[plot] is :standing(block) and block.is_old) { continue }
     if current.estate.households_in(plot) > current.estate.empty_homes().size + 2 { continue }
     for _ in 0..tries_for_each_block {
-      if clearance(current, plot, edit rng) is some(cleared) { outcomes.push(cleared) }
+      var cleared = emptied(current, plot, edit rng) else continue
+      cleared.demolish(plot)
+      outcomes.push(cleared)
     }
   }
 
   outcomes.max_by(outcome => tally.of(outcome.estate).neighbors.count)
 }
 
-fn clearance(take current: Game, plot: PlotNumber, edit rng: Rng) -> Game? {
+fn emptied(take current: Game, plot: PlotNumber, edit rng: Rng) -> Game? {
   var leavers =
     current.estate.ids().filter(id => current.estate.households[id].address.plot == plot)
   rng.shuffle(edit leavers)
@@ -75,7 +87,6 @@ fn clearance(take current: Game, plot: PlotNumber, edit rng: Rng) -> Game? {
     if not rehouse(edit current, id, plot, edit rng) { return none }
   }
 
-  current.demolish(plot)
   current
 }
 

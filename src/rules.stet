@@ -327,6 +327,11 @@ pub spec fn are_accepted(street: Estate, moves: [Move]) -> Bool {
   every at, move in moves { is_accepted(after_moves(street, moves[..at]), move) }
 }
 
+pub spec fn is_in_empty_old_block(street: Estate, address: Address) -> Bool {
+  is_in_old_block(street.plots, address)
+    and every household in street.households { household.address.plot != address.plot }
+}
+
 // Says whether a chain for `chosen` can go on from its `earlier` moves with this one.
 pub spec fn can_follow(street: Estate, chosen: Id, earlier: [Move], move: Move) -> Bool {
   is_into_own_old_block = street.households.get(Int(chosen)) is some(household)
@@ -337,7 +342,7 @@ pub spec fn can_follow(street: Estate, chosen: Id, earlier: [Move], move: Move) 
 
   is_accepted(after_moves(street, earlier), move)
     and earlier.all(other => other.mover != move.mover)
-    and not (is_into_own_old_block or skips_freed_home)
+    and not (is_into_own_old_block or is_in_empty_old_block(street, move.to) or skips_freed_home)
 }
 
 pub spec fn is_start_of_chain(street: Estate, chosen: Id, moves: [Move]) -> Bool {
@@ -363,6 +368,16 @@ pub spec fn rehouses_harmlessly(before: Estate, after: Estate, chosen: Id) -> Bo
         meets_needs(after.plots, now.family, now.address)
           and not (is_in_old_block(before.plots, home) and now.address.plot == home.plot)
       }
+  }
+}
+
+// Every old block that could be demolished before still can be. This doesn't rely on `is_chain`
+// either.
+pub spec fn holds_up_no_demolition(before: Estate, after: Estate) -> Bool {
+  every now in after.households {
+    if is_in_old_block(after.plots, now.address) {
+      any was in before.households { was.address.plot == now.address.plot }
+    }
   }
 }
 
