@@ -19,8 +19,8 @@
 9. Estates 0 to 19 can be cleared in time, and estate 8 can earn three stars.
 10. Every move of an offered chain would be accepted by hand, in that order. Making the chain leaves
     the same game as those moves would, with the counts that its row promised.
-11. No chain for a household beats an offered one, and the game says there's none only when there's
-    none.
+11. No offered chain moves anybody into an empty old block. Of the chains that are allowed, none
+    beats an offered one, and the game says there's none only when there's none.
 12. A chain is made whole or not at all, and one undo puts back the very same game.
 13. A swap exchanges two households' addresses and changes nothing else on the estate, or it isn't
     made at all.
@@ -39,7 +39,8 @@
 - A chain for a household is one to four moves, each by a different household, ending with its own.
   The first is into a free home, and each later one into the home just freed. Each mover has to
   accept as the estate then stands. If the household lives in an old block, nobody in the chain
-  moves into or within that block.
+  moves into or within that block. Nor does anybody move into an old block that's empty when `c` is
+  pressed, though a move by hand may.
 - A chain's result is the header's old neighbors and ill-housed after it. One result beats another
   if it's better on one count and no worse on the other. One chain is offered for each unbeaten
   result, most old neighbors first.

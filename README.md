@@ -38,9 +38,9 @@ A household in a new home that suits it is settled. It won't go back to an old b
 farther from its friends.
 
 `c` looks at every chain of up to four moves that ends with the household's own, and that moves
-nobody into or within its old block. A row such as `2 moves  ● 34  ill-housed 0` gives the header's
-counts after that chain, and there's a row for each result that no other chain beats. One `u` takes
-a whole chain back.
+nobody into or within its old block, or into an old block that's empty. A row such as
+`2 moves  ● 34  ill-housed 0` gives the header's counts after that chain, and there's a row for each
+result that no other chain beats. One `u` takes a whole chain back.
 
 A swap moves two households at once, and needs no free home. Each has to accept the other's home as
 it would a free one, so a settled household won't swap into an old block, or end up farther from its
@@ -94,10 +94,11 @@ Chains:
   chosen one. The first move is into a free home, and each later one into the home just freed.
 - Each mover accepts in its turn, and ends up in a home that suits it. If the chosen household lives
   in an old block, nobody moves into or within that block.
+- Nobody moves into an empty old block, so one that could be demolished before a chain still can be.
 - A chain's result is its counts of old neighbors and ill-housed, and both are true. One result
   beats another if it's better on one count and no worse on the other.
-- One chain is found for each unbeaten result, most old neighbors first. If any chain of up to four
-  moves would work, at least one is found.
+- One chain is found for each unbeaten result, most old neighbors first. If any chain keeps to those
+  rules, at least one is found.
 - Among chains with the same result, the one that's found has the fewest moves, then the greatest
   nearness to friends, then the most movers in new blocks, and then the fewest bedrooms.
 - A chain is made whole if each move would be accepted, and otherwise not at all. It leaves the same

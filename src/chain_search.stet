@@ -58,9 +58,9 @@ fn Estate.try_chains(
     }
   }
 
-  if vacancy.plot == start.households[chosen].address.plot and start.home_of(chosen).is_old {
-    return
-  }
+  is_own_old_block =
+    vacancy.plot == start.households[chosen].address.plot and start.home_of(chosen).is_old
+  if is_own_old_block or start.is_empty_old_block(vacancy.plot) { return }
 
   for at in 0..@households.size {
     invariant identical(self, old self) and are_sound(best, start, chosen)

@@ -300,6 +300,10 @@ pub fn Estate.households_in(self, plot: PlotNumber) -> Size {
   @households.count(household => household.address.plot == plot)
 }
 
+pub fn Estate.is_empty_old_block(self, plot: PlotNumber) -> Bool {
+  @plots[plot] is :standing(block) and block.is_old and @households_in(plot) == 0
+}
+
 pub fn Estate.demolish(edit self, plot: PlotNumber) {
   spec is_empty = (old @households).all(household => household.address.plot != plot)
 

@@ -48,9 +48,7 @@ pub fn proposal(street: Estate, id: Id, to: Address) -> Text {
 // Reports a move that has been made.
 pub fn move(street: Estate, id: Id, from: Address) -> Text {
   moved = "{name(street, id)} moved to {address(street, street.households[id].address)}"
-  if street.plots[from.plot] is :standing(block)
-      and block.is_old
-      and street.households_in(from.plot) == 0 {
+  if street.plots[from.plot] is :standing(block) and street.is_empty_old_block(from.plot) {
     return "{moved}. {block.name} is empty. Press d for the wrecking ball."
   }
 
@@ -116,7 +114,7 @@ pub fn obstacle(reason: Obstacle) -> Text {
 pub fn advice(current: Game) -> Text {
   street = current.estate
   for number, plot in street.plots {
-    if plot is :standing(block) and block.is_old and street.households_in(number) == 0 {
+    if plot is :standing(block) and street.is_empty_old_block(number) {
       return "{block.name} is empty. Go to it, and press d for the wrecking ball."
     }
   }
