@@ -1,10 +1,12 @@
-// Finding a chain with c, as the player sees it. The examples play estate 8.
+// Finding a chain with c, as the player sees it. Most examples play estate 8.
 import random
 import ./app { App }
 import ./blocks
 import ./by_hand { address_of, after, holly_with, move, on, place, press_on }
+import ./palette
 import ./planner
 import ./random_play { is_same }
+import ./samples { id_of }
 import ./screens { Screen, press }
 import ./words
 
@@ -212,6 +214,46 @@ test "there's no chain if only an empty old block has room, until somebody moves
   move(edit state, "Bell", "Ash 4")
   screen = press_on(state, "Shah", "c")
   expect rows(screen) == ["1 move ● 31 ill-housed 0"] and moves(screen) == ["Shah: Cedar 4 → Ash 6"]
+}
+
+test "a chain warns of a home that won't suit next year, and Enter still makes it" {
+  state = after("b1n")
+  screen = press_on(state, "Abdi", "c")
+  expect rows(screen) == ["1 move ● 36 ill-housed 0"]
+  expect moves(screen) == ["Abdi: Birch 2 → Cedar 5 (soon +1▼)", "Won't suit next year: Abdi"]
+  expect screen.style(2, 17) == palette.trouble
+  expect press_on(state, "Abdi", "c\r").notice() == "Abdi moved to Cedar 5, which frees Birch 2."
+}
+
+test "the warning is about the chain that's selected" {
+  state = after("n".repeat(7))
+  expect moves(press_on(state, "Shah", "c")) == ["Shah: Cedar 4 → Elder 1 (soon +1▼)"]
+  expect moves(press_on(state, "Shah", "c\t")) == [
+    "Boyd: Elder 4 → Elder 1",
+    "Shah: Cedar 4 → Elder 4 (soon +1▼)",
+    "Won't suit next year: Shah",
+  ]
+}
+
+fn is_ill_housed(state: App, name: Str) -> Bool {
+  state.game.estate.hardship(id_of(state.game.estate, name)) is not none
+}
+
+test "four moves and a warning of three movers fit the card" {
+  var state = App.new(1)
+  _ = press(edit state, "nnnn")
+  state = on(state, "Jung")
+  expect moves(press(edit state, "c\t")) == [
+    "Ivey: Elder 6 → Gorse 2",
+    "Boyd: Elder 5 → Elder 6 (soon ▼)",
+    "Hall: Elder 4 → Elder 5 (soon +1)",
+    "Jung: Ash 1 → Elder 4 (soon +1▼)",
+    "Won't suit next year: Boyd, Hall, Jung",
+  ]
+
+  _ = press(edit state, "\rn")
+  expect ["Boyd", "Hall", "Jung"].all(name => is_ill_housed(state, name))
+  expect not is_ill_housed(state, "Ivey")
 }
 
 type Year = Int where 1 <= it <= 15
