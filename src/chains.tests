@@ -274,8 +274,10 @@ test "a chain keeps its row's promise, and does just what its card's moves do by
       var state = copy start, manual = copy start
       offered = press(edit state, "c" + "\t".repeat(row))
       var last_notice = ""
-      for line in moves(offered) {
-        (name, some(homes)) = line.cut_text(": ") else panic("{line} has no mover")
+      steps = moves(offered).filter(line => not line.starts_with("Won't suit next year: "))
+      for line in steps {
+        (proposal, _) = line.cut_text(" (soon ")
+        (name, some(homes)) = proposal.cut_text(": ") else panic("{line} has no mover")
         (from, some(to)) = homes.cut_text(" → ") else panic("{line} has no new home")
         expect address_of(manual, name) == place(manual, from)
         last_notice = by_hand.offer(edit manual, name, to)
@@ -284,7 +286,7 @@ test "a chain keeps its row's promise, and does just what its card's moves do by
 
       made = press(edit state, "\r")
       [_, _, _, neighbors, _, ill_housed] = screens.numbers(made.row(0)) else panic("no header")
-      expect screens.numbers(promise) == [moves(offered).size, neighbors, ill_housed]
+      expect screens.numbers(promise) == [steps.size, neighbors, ill_housed]
       expect is_same(state.game, manual.game)
       expect state.cursor == manual.cursor and made.notice() == last_notice
 
@@ -292,6 +294,38 @@ test "a chain keeps its row's promise, and does just what its card's moves do by
       expect is_same(state.game, start.game)
         and state.cursor == start.cursor
         and state.past.is_empty()
+    }
+  }
+}
+
+test "a chain marks each forecast, and warns of just the movers who are ill-housed a year on" (
+  seed: u32,
+  year: Year,
+) {
+  set_time_limit(120s)
+  var rng = random.new(seed)
+  played = App { ..App.new(seed), game: planner.game_in(seed, year) }
+  street = played.game.estate
+  changing = street.ids().filter(id => street.households[id].family.outlook is not none)
+  for chosen in changing + rng.sample(street.ids(), 1) {
+    for row, offer in street.chains_for(chosen) {
+      var state = on(played, words.name(street, chosen))
+      card = moves(press(edit state, "c" + "\t".repeat(row)))
+      _ = press(edit state, "\rn")
+
+      var expected = offer.moves.map(step => {
+        line = words.proposal(street, step.mover, step.to)
+        change = street.households[step.mover].family.outlook else return line
+        "{line} (soon {change.mark})"
+      })
+
+      names = offer.moves.map(step => words.name(street, step.mover))
+      ill_housed = names.filter(name => is_ill_housed(state, name))
+      if not ill_housed.is_empty() {
+        expected.push("Won't suit next year: {ill_housed.join(", ")}")
+      }
+
+      expect card == expected
     }
   }
 }
