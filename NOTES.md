@@ -25,6 +25,7 @@
 13. A swap exchanges two households' addresses and changes nothing else on the estate, or it isn't
     made at all.
 14. While a swap is being chosen, Tab offers exactly the households that Enter would swap with.
+15. A chain's warning names exactly the movers who'd be ill-housed after Enter and `n`.
 
 ## Other rules
 - A household is settled while it's in a new block and its home meets its needs, whatever is
@@ -47,6 +48,10 @@
 - Among chains with the same result, the one offered has the fewest moves, then the greatest sum of
   its movers' nearness to friends once all have moved, then the most movers in new blocks, and then
   the fewest bedrooms in the homes moved into. A tie after that goes the same way every time.
+- In a chain's card, each mover who has a forecast gets its mark from the year's card. The warning
+  follows the moves, in the color of a refusal, and names its movers in the order of their moves.
+  With nobody to name, there's no such line. Forecasts don't change which chains are offered, their
+  order or their counts.
 - While chains are on offer, the cursor stays on the household, and only Tab, Shift-Tab, Enter,
   Escape and `q` do anything. `c` does nothing while a move is being arranged, in a dialog, or on
   the closing map.

@@ -42,6 +42,11 @@ nobody into or within its old block, or into an old block that's empty. A row su
 `2 moves  ● 34  ill-housed 0` gives the header's counts after that chain, and there's a row for each
 result that no other chain beats. One `u` takes a whole chain back.
 
+`c` warns of forecasts, but doesn't plan for them. A mover whose family is about to change has a mark
+such as `(soon +1▼)`, and `Won't suit next year: Abdi` names those whose new home will then be too
+small or up stairs that they can't climb. The rows count only this year, and Enter still makes the
+chain.
+
 A swap moves two households at once, and needs no free home. Each has to accept the other's home as
 it would a free one, so a settled household won't swap into an old block, or end up farther from its
 friends. A swap frees no home, so it's in no chain.

@@ -159,7 +159,14 @@ fn candidate(street: Estate, id: Id, to: Address, shown: Address, is_selected: B
 pub fn chains(state: App, offered: [Offer], selected: Size) {
   street = state.game.estate
   main_card("The moves, in order", () => {
-    for move in offered[selected].moves { ui.label(words.proposal(street, move.mover, move.to)) }
+    moves = offered[selected].moves
+    for move in moves { ui.label(words.chain_move(street, move.mover, move.to)) }
+
+    // There's room for three names, and no more families than that change in a year.
+    unsuited = offers.unsuited_next_year(street, moves)
+    if not unsuited.is_empty() {
+      ui.label(words.chain_warning(street, unsuited), style: palette.trouble)
+    }
   })
 
   chosen = state.selected() else panic("the cursor stays on the household")

@@ -29,7 +29,8 @@ fn rows(screen: Screen) -> List<Text> { screen.card_lines(46, 32) }
 test "c lists a household's chains, and gives the moves in order" {
   screen = press_on(App.new(8), "Vega", "c")
   expect screen.shows("Chains for Vega (1)") and rows(screen) == ["3 moves ● 32 ill-housed 0"]
-  expect moves(screen) == ["Chen: Ash 6 → Cedar 5", "Ford: Ash 4 → Ash 6", "Vega: Elder 5 → Ash 4"]
+  expect moves(screen)
+    == ["Chen: Ash 6 → Cedar 5", "Ford: Ash 4 → Ash 6", "Vega: Elder 5 → Ash 4 (soon +1)"]
 }
 
 test "no chain leads into a household's own old block, though it can move there by hand" {
@@ -62,7 +63,7 @@ test "when no free home suits a household, Enter suggests c only if it has a cha
 test "of two chains that tie, one is offered" {
   screen = press_on(gray_in_elder(), "Vega", "c")
   expect rows(screen) == ["2 moves ● 32 ill-housed 0"]
-  expect moves(screen) == ["Ford: Ash 4 → Cedar 6", "Vega: Elder 5 → Ash 4"]
+  expect moves(screen) == ["Ford: Ash 4 → Cedar 6", "Vega: Elder 5 → Ash 4 (soon +1)"]
 }
 
 test "Tab and Shift-Tab go through the chains, and wrap around" {

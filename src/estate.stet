@@ -112,6 +112,14 @@ pub fn Estate.hardship(self, id: Id) -> Shortfall? {
   @households[id].family.shortfall(@home_of(id))
 }
 
+// Says whether a home will meet a household's needs once its forecast has come true.
+pub fn Estate.will_suit(self, id: Id, address: Address) -> Bool {
+  home = @home(address) else return false
+  var family = copy @households[id].family
+  family.grow_older()
+  family.shortfall(home) is none
+}
+
 // Measures how near a household's friends would be if it lived at `address`.
 pub fn Estate.company(self, id: Id, address: Address) -> Int {
   claim result == rules.nearness_to_friends(@households, @households[id].friends, address)

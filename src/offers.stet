@@ -61,3 +61,8 @@ pub fn consider(edit best: List<Offer>, take offer: Offer) {
   best.retain(kept => not offer.is_as_good_as(kept))
   best.push(offer)
 }
+
+// Lists the movers whose new homes won't suit them next year, in the order of their moves.
+pub fn unsuited_next_year(street: Estate, moves: [Move]) -> List<Id> {
+  moves.filter(move => not street.will_suit(move.mover, move.to)).map(move => move.mover)
+}

@@ -45,6 +45,16 @@ pub fn proposal(street: Estate, id: Id, to: Address) -> Text {
   "{name(street, id)}: {address(street, street.households[id].address)} → {address(street, to)}"
 }
 
+pub fn chain_move(street: Estate, id: Id, to: Address) -> Text {
+  line = proposal(street, id, to)
+  change = street.households[id].family.outlook else return line
+  "{line} (soon {change.mark})"
+}
+
+pub fn chain_warning(street: Estate, unsuited: [Id]) -> Text {
+  "Won't suit next year: {unsuited.map(id => name(street, id)).join(", ")}"
+}
+
 // Reports a move that has been made.
 pub fn move(street: Estate, id: Id, from: Address) -> Text {
   moved = "{name(street, id)} moved to {address(street, street.households[id].address)}"
