@@ -108,6 +108,8 @@ Chains:
   nearness to friends, then the most movers in new blocks, and then the fewest bedrooms.
 - A chain is made whole if each move would be accepted, and otherwise not at all. It leaves the same
   estate as those moves would by hand, and takes no time.
+- The movers that are picked for a chain's warning are exactly those who'd be ill-housed if the chain
+  were made and the year then ended, in the order of their moves.
 
 The score and undo:
 - The counts of old neighbors still next door, friends who share a block, well-housed households
@@ -136,6 +138,7 @@ forecast is checked to be a change that the family can undergo.
   notices agree with a slow model in many generated games.
 - How moves are counted into chains for the cards and the closing map, and that a chain made with
   `c` leaves those counts, the notice and the cursor as its moves would by hand.
+- That a chain's card shows each mover's forecast and the proved warning, with nothing cut short.
 - That `c` takes under a second with twenty homes free, in one game on the built program.
 - The words of the help, the verdict and a household's reasons, which reason it gives when several
   are true, and the reason why a demolition is refused.

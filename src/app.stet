@@ -249,6 +249,7 @@ pub fn App.demolish(edit self) {
 
 pub fn App.end_year(edit self) {
   claim is_undoable(old self, self)
+  claim rules.is_a_year_on((old @game).estate, @game.estate)
 
   var next = copy @game
   next.end_year()

@@ -139,7 +139,7 @@ proof fn one_more_move(street: Estate, chosen: Id, made: [Move], move: Move) {
 }
 
 // Nobody moves twice, so each mover is still in the home that it took.
-proof fn movers_arrive(street: Estate, chosen: Id, moves: [Move]) {
+pub proof fn movers_arrive(street: Estate, chosen: Id, moves: [Move]) {
   require rules.is_start_of_chain(street, chosen, moves)
   claim every move in moves {
     rules.after_moves(street, moves).households.get(Int(move.mover))?.address == move.to

@@ -114,6 +114,8 @@ pub fn Estate.hardship(self, id: Id) -> Shortfall? {
 
 // Says whether a home will meet a household's needs once its forecast has come true.
 pub fn Estate.will_suit(self, id: Id, address: Address) -> Bool {
+  claim result == rules.will_meet_needs(self, id, address)
+
   home = @home(address) else return false
   var family = copy @households[id].family
   family.grow_older()

@@ -126,16 +126,7 @@ pub spec fn takes_no_time(before: Game, after: Game) -> Bool {
 // year, so no family changes when it's too late to help them.
 pub fn Game.end_year(edit self) {
   claim @year == min(old @year + 1, 15) and @is_over == (old @is_over or old @year == 15)
-  claim every plot in 0..blocks.plot_count {
-    rules.is_plot_a_year_on((old @estate).plots[plot], @estate.plots[plot])
-  }
-
-  // The coming year's forecasts are made here too, so they're left out.
-  claim every at, was in old @estate.households {
-    now = @estate.households[at]
-    now.address == was.address
-      and rules.is_family_a_year_on(was.family, families.Family { ..now.family, outlook: none })
-  }
+  claim rules.is_a_year_on(old @estate, @estate)
 
   @news = coming_news(@estate)
   @estate.pass_year()

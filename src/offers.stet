@@ -64,5 +64,25 @@ pub fn consider(edit best: List<Offer>, take offer: Offer) {
 
 // Lists the movers whose new homes won't suit them next year, in the order of their moves.
 pub fn unsuited_next_year(street: Estate, moves: [Move]) -> List<Id> {
+  claim result == moves
+    .filter(move => not rules.will_meet_needs(street, move.mover, move.to))
+    .map(move => move.mover)
+
   moves.filter(move => not street.will_suit(move.mover, move.to)).map(move => move.mover)
+}
+
+pub proof fn warnings_come_true(street: Estate, chosen: Id, chain: List<Move>, next_year: Estate) {
+  require rules.is_chain(street, chosen, chain)
+  require rules.is_a_year_on(rules.after_moves(street, chain), next_year)
+  claim if unsuited_next_year(street, chain) returns named {
+    named
+      == chain.filter(move => rules.is_ill_housed(next_year, move.mover)).map(move => move.mover)
+  }
+
+  estate.movers_arrive(street, chosen, chain)
+  filter_same(
+    chain,
+    move => not rules.will_meet_needs(street, move.mover, move.to),
+    move => rules.is_ill_housed(next_year, move.mover),
+  )
 }

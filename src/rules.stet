@@ -36,6 +36,11 @@ pub spec fn meets_needs(plots: Plots, family: Family, address: Address) -> Bool 
   family.people <= beds and not (family.needs_step_free and has_stairs)
 }
 
+pub spec fn is_ill_housed(street: Estate, id: Id) -> Bool {
+  street.households.get(Int(id)) is some(household)
+    and not meets_needs(street.plots, household.family, household.address)
+}
+
 pub spec fn is_settled(plots: Plots, household: Household) -> Bool {
   meets_needs(plots, household.family, household.address)
     and plots[household.address.plot] is :standing(block)
@@ -238,8 +243,8 @@ pub spec fn is_plot_a_year_on(before: Plot, after: Plot) -> Bool {
   }
 }
 
-// What was forecast comes true, once, and nothing else happens to a family but a birthday.
-pub spec fn is_family_a_year_on(before: Family, after: Family) -> Bool {
+// The family with next year's needs, or none if no family could be that size.
+spec fn as_forecast(before: Family) -> Family? {
   (growth, turns_frail) = match before.outlook {
     none => (0, false)
     some(:birth | :partner) => (1, false)
@@ -248,10 +253,39 @@ pub spec fn is_family_a_year_on(before: Family, after: Family) -> Bool {
     some(:frailty) => (0, true)
   }
 
-  after.people == before.people + growth
-    and after.needs_step_free == (before.needs_step_free or turns_frail)
+  Family {
+    ..before,
+    people: try families.People.of(before.people + growth),
+    needs_step_free: before.needs_step_free or turns_frail,
+  }
+}
+
+// What was forecast comes true, once, and nothing else happens to a family but a birthday.
+pub spec fn is_family_a_year_on(before: Family, after: Family) -> Bool {
+  as_forecast(before) is some(expected)
+    and after.people == expected.people
+    and after.needs_step_free == expected.needs_step_free
     and after.age == before.age + 1
     and after.outlook is none
+}
+
+pub spec fn will_meet_needs(street: Estate, id: Id, address: Address) -> Bool {
+  street.households.get(Int(id)) is some(household)
+    and as_forecast(household.family) is some(family)
+    and meets_needs(street.plots, family, address)
+}
+
+// The coming year's forecasts are made at the turn of the year too, so they're left out.
+pub spec fn is_a_year_on(before: Estate, after: Estate) -> Bool {
+  is_work_done = every plot in 0..plot_count {
+    is_plot_a_year_on(before.plots[plot], after.plots[plot])
+  }
+
+  is_work_done and every at, was in before.households {
+    after.households.get(at) is some(now)
+      and now.address == was.address
+      and is_family_a_year_on(was.family, Family { ..now.family, outlook: none })
+  }
 }
 
 spec fn count_pairs(households: [Household], is_counted: fn(Household, Household) -> Bool) -> Int {
