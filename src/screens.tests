@@ -20,6 +20,13 @@ pub fn press(edit state: App, keys: Str) -> Screen {
 
 pub fn of(take state: App) -> Screen { press(edit state, "") }
 
+pub fn quits(take state: App, keys: Str) -> Bool {
+  var session = ui.Session.new((80, 24))
+  session.send_keys(keys, uses_alt: false)
+  _ = session.render((edit provider) => with ui.View = edit provider { view.show(edit state) })
+  session.has_quit()
+}
+
 pub fn Screen.at(self, column: Int, row: Int, width: Size) -> Text {
   @rows[row][column..column + width].map(char => "{char}").join("")
 }

@@ -220,12 +220,7 @@ test "the help gives the rule for the settled, every mark and every key, with no
   expect not screen_after("?").contains("…")
 }
 
-fn quits(keys: Str) -> Bool {
-  var state = App.new(8), session = ui.Session.new((80, 24))
-  session.send_keys(keys, uses_alt: false)
-  _ = session.render((edit provider) => with ui.View = edit provider { show(edit state) })
-  session.has_quit()
-}
+fn quits(keys: Str) -> Bool { screens.quits(App.new(8), keys) }
 
 test "q asks first, if there's a game to lose" {
   expect quits(each("q", "?q", "\t\rq", "lcq", "lsq", "b1qy", "b1lcqy", "b1lsqy"))
