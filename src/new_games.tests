@@ -1,6 +1,8 @@
 // Starting another game from the closing map, and undoing that.
+import random
 import ./app { App }
 import ./by_hand { after }
+import ./random_play { is_same }
 import ./screens { press, quits }
 
 test "undo after r or e brings back the closing map, and then the game before it" {
@@ -23,4 +25,45 @@ test "undo goes back through several games" {
   expect press(edit state, "u".repeat(16)).shows("Estate 8: the closing map")
   expect press(edit state, "u".repeat(15)) == screens.of(App.new(8))
   expect press(edit state, "u").notice() == "There's nothing to undo."
+}
+
+// Keys pressed at random seldom reach the end of a game, so most of these are for next year.
+const playing_keys = "n".repeat(30) + "uuub1\t\r\r\x1b\x1b\x1blcsdfre?"
+const closing_keys = "rreeuu\t\t\r\x1bnbdfcs?"
+
+test "over several games, no key loses a step, and q asks just when this one is under way" (
+  seed: u32,
+) {
+  set_time_limit(120s)
+  var rng = random.new(seed), state = App.new(seed), is_under_way = false
+  var earlier = List<(App, Bool)>()
+  for _ in 0..120 {
+    before = copy state
+    keys = if state.game.is_over { closing_keys } else { playing_keys }
+    key = keys.char_list()[rng.below(keys.size)]
+    _ = press(edit state, "{key}")
+
+    if key == 'u' and before.mode is :browsing {
+      (expected, was_under_way) = earlier.pop() else (before, is_under_way)
+      expect_same_game(state, expected)
+      is_under_way = was_under_way
+    } else if is_same(state.game, before.game) {
+      expect_same_game(state, before)
+    } else {
+      earlier.push((before, is_under_way))
+      is_under_way = not (before.game.is_over or state.game.is_over)
+    }
+
+    if state.mode is :browsing { expect quits(state, "q") == not is_under_way }
+  }
+
+  while earlier.pop() is some((expected, _)) {
+    state.undo()
+    expect_same_game(state, expected)
+  }
+}
+
+fn expect_same_game(state: App, expected: App) {
+  expect (state.seed, state.past.size) == (expected.seed, expected.past.size)
+  expect is_same(state.game, expected.game)
 }

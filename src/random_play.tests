@@ -58,7 +58,7 @@ test "later in a game, the keys keep the rules and undo retraces every step" (
   for _ in 0..60 {
     before = copy state.game
     event = rng.choice(session.active_events()) else panic("some key is always live")
-    if event is :key(:char('q' | 'r' | 'e'), _) { continue }  // These leave the game.
+    if event is :key(:char('q'), _) { continue }
     session.send_event(event)
     frame =
       session.render((edit provider) => with ui.View = edit provider { view.show(edit state) })
