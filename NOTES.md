@@ -26,6 +26,7 @@
     made at all.
 14. While a swap is being chosen, Tab offers exactly the households that Enter would swap with.
 15. A chain's warning names exactly the movers who'd be ill-housed after Enter and `n`.
+16. One undo straight after `r` or `e` puts back the very same game and history.
 
 ## Other rules
 - A household is settled while it's in a new block and its home meets its needs, whatever is
@@ -90,7 +91,9 @@
   smaller.
 - In a household's list of homes, those in its own old block come last, even if one is its favorite.
 - `q` asks before it leaves a game that's under way, whatever the size of the window. Ctrl-C doesn't
-  ask, and nor do `q`, `r` and `e` on the closing map.
+  ask, and nor do `q`, `r` and `e` on the closing map. A game is under way only while it has a step
+  of its own to undo, so `q` doesn't ask straight after `r` or `e`.
+- Undoing `r` or `e` shows the closing map, even if Tab had flipped it to the first year.
 - A free home's card names the last ten movers in its chain, and counts the moves before those.
 - With an old block left there are no stars. Otherwise, fewer than 40% of old neighbors next door
   earns one, and anything from there to the three-star mark earns two.

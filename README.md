@@ -54,7 +54,8 @@ friends. A swap frees no home, so it's in no chain.
 After a move the cursor rests on the home that was freed, so Enter carries the chain on. Three stars
 need every old block gone, 70% of old neighbors next door, and 90% of households in a home that
 suits them. Games aren't saved. On the closing map, Tab flips to the first year and back, `r` plays
-the same estate again and `e` goes on to the next.
+the same estate again and `e` goes on to the next. Each of those two is one step for undo, so `u`
+brings back the closing map and then goes back through that game, and any before it.
 
 ## What's proved
 The claims use src/rules.stet, which states the rules without calling the code that it judges.
@@ -115,8 +116,8 @@ The score and undo:
 - The counts of old neighbors still next door, friends who share a block, well-housed households
   and old blocks are exact, and the stars follow from them. Old neighbors are counted from each
   household's first address, which never changes. That it's recorded rightly is only tested.
-- One undo straight after a move, a chain, a swap, a building order, a demolition, a new year or an
-  early finish puts back the very same game and history as before.
+- One undo straight after a move, a chain, a swap, a building order, a demolition, a new year, an
+  early finish or a new game puts back the very same game, estate number and history as before.
 
 The proofs stop at the game's state and its history. They don't cover what the screen shows, or
 which action a key leads to, with which household and plot. So it's only tested that a refusal's

@@ -23,15 +23,18 @@ pub type Mode =
 
 pub data Notice { text: Text, is_refusal: Bool = false }
 
+// What an undo puts back.
+pub data Snapshot { seed: u32, game: Game, cursor: Address }
+
 pub data App {
   seed: u32,
   game: Game,
   // On a plot where nobody can live, the cursor stands for the whole plot.
   cursor: Address,
   mode: Mode = :browsing,
-  notice: Notice? = none,            // This lasts until the next key.
-  past: List<(Game, Address)> = [],  // The game and the cursor before each action.
-  shows_opening: Bool = false,       // The closing map can flip back to the first year.
+  notice: Notice? = none,       // This lasts until the next key.
+  past: List<Snapshot> = [],    // One from before each action, in this game and the earlier ones.
+  shows_opening: Bool = false,  // The closing map can flip back to the first year.
 }
 
 pub fn App.new(seed: u32) -> App {
@@ -268,6 +271,21 @@ pub fn App.finish(edit self) {
   @go_on_to(next)
 }
 
+pub fn App.start_game(edit self, seed: u32) {
+  require @game.is_over
+  claim is_one_step(old self, self) and @seed == seed
+
+  fresh = App.new(seed)
+  @go_on_to(fresh.game)
+  self = App { ..fresh, past: @past }
+}
+
+// Says whether the player has done something in this game, and it isn't over. A snapshot of a game
+// that's over is of the one before this.
+pub fn App.is_under_way(self) -> Bool {
+  not @game.is_over and @past.last() is some(latest) and not latest.game.is_over
+}
+
 pub fn App.undo(edit self) {
   claim if (old @past).is_empty() {
     is_same_game(old self, self)
@@ -275,19 +293,23 @@ pub fn App.undo(edit self) {
     is_one_step(self, old self)
   }
 
-  (earlier, cursor) = @past.pop() else return @refuse("There's nothing to undo.")
-  @game = earlier
+  earlier = @past.pop() else return @refuse("There's nothing to undo.")
+  @seed = earlier.seed
+  @game = earlier.game
   @shows_opening = false
-  @cursor = cursor
+  @cursor = earlier.cursor
 }
 
 spec fn is_same_game(before: App, after: App) -> Bool {
-  identical(after.game, before.game) and identical(after.past, before.past)
+  after.seed == before.seed
+    and identical(after.game, before.game)
+    and identical(after.past, before.past)
 }
 
-// The history has gained the whole of the earlier game, and where the cursor was.
+// The history has gained the whole of the earlier game, its number and where the cursor was.
 spec fn is_one_step(earlier: App, later: App) -> Bool {
-  identical(later.past[..], earlier.past + [(earlier.game, earlier.cursor)])
+  snapshot = Snapshot { seed: earlier.seed, game: earlier.game, cursor: earlier.cursor }
+  identical(later.past[..], earlier.past + [snapshot])
 }
 
 spec fn is_undoable(before: App, after: App) -> Bool {
@@ -315,6 +337,8 @@ spec fn swaps_or_does_nothing(before: App, after: App, mover: Household) -> Bool
     }
 }
 
-fn App.go_on_to(edit self, take next: Game) { @past.push((replace(edit @game, next), @cursor)) }
+fn App.go_on_to(edit self, take next: Game) {
+  @past.push(Snapshot { seed: @seed, game: replace(edit @game, next), cursor: @cursor })
+}
 
 fn App.refuse(edit self, text: Str) { @notice = Notice { text, is_refusal: true } }

@@ -40,8 +40,8 @@ pub fn show(edit state: App, street_rows: Size) {
 
   if ui.is_pressed(:tab, help: "then and now") { state.shows_opening = not state.shows_opening }
   if ui.is_pressed(:char('u'), help: "undo") { state.undo() }
-  if ui.is_pressed(:char('r'), help: "retry") { state = App.new(state.seed) }
-  if ui.is_pressed(:char('e'), help: "next estate") { state = App.new(state.seed +% 1) }
+  if ui.is_pressed(:char('r'), help: "retry") { state.start_game(state.seed) }
+  if ui.is_pressed(:char('e'), help: "next estate") { state.start_game(state.seed +% 1) }
   if ui.is_pressed(:char('q'), help: "quit") { ui.quit() }
 }
 

@@ -54,7 +54,7 @@ pub fn help(edit state: App) {
 // There's nothing to lose until the player has done something, or once the game is over.
 pub fn ask_to_quit(edit state: App) {
   state.cancel()
-  if state.past.is_empty() or state.game.is_over { ui.quit() } else { state.mode = :quitting }
+  if state.is_under_way() { state.mode = :quitting } else { ui.quit() }
 }
 
 pub fn confirm_quit(edit state: App) {
