@@ -32,8 +32,10 @@ pub data App {
   // On a plot where nobody can live, the cursor stands for the whole plot.
   cursor: Address,
   mode: Mode = :browsing,
-  notice: Notice? = none,       // This lasts until the next key.
-  past: List<Snapshot> = [],    // One from before each action, in this game and the earlier ones.
+  notice: Notice? = none,  // This lasts until the next key.
+  // There's one from before each action, in this game and the earlier ones. They're frozen because
+  // the whole state is copied for every key.
+  past: List<Frozen<Snapshot>> = [],
   shows_opening: Bool = false,  // The closing map can flip back to the first year.
 }
 
@@ -309,7 +311,7 @@ spec fn is_same_game(before: App, after: App) -> Bool {
 // The history has gained the whole of the earlier game, its number and where the cursor was.
 spec fn is_one_step(earlier: App, later: App) -> Bool {
   snapshot = Snapshot { seed: earlier.seed, game: earlier.game, cursor: earlier.cursor }
-  identical(later.past[..], earlier.past + [snapshot])
+  identical(later.past[..], earlier.past + [Frozen.of(snapshot)])
 }
 
 spec fn is_undoable(before: App, after: App) -> Bool {
@@ -338,7 +340,7 @@ spec fn swaps_or_does_nothing(before: App, after: App, mover: Household) -> Bool
 }
 
 fn App.go_on_to(edit self, take next: Game) {
-  @past.push(Snapshot { seed: @seed, game: replace(edit @game, next), cursor: @cursor })
+  @past.push(Frozen.of(Snapshot { seed: @seed, game: replace(edit @game, next), cursor: @cursor }))
 }
 
 fn App.refuse(edit self, text: Str) { @notice = Notice { text, is_refusal: true } }
