@@ -220,6 +220,31 @@ test "the help gives the rule for the settled, every mark and every key, with no
   expect not screen_after("?").contains("…")
 }
 
+// Returns whatever is on the screen outside the help's frame, without the spaces.
+fn around_help(frame: tui.Frame) -> Text {
+  rows = frame.text().lines().map(line => "{line}")
+  top = rows.find_where(row => row.contains("╭ Before the")) else panic("the help isn't shown")
+  left = rows[top].cut_text("╭ Before the").0.char_count()
+  var outside = ""
+  for row, line in rows {
+    for column, char in line.char_list() {
+      is_inside = top <= row < top + 23 and left <= column < left + 74
+      if not is_inside and char != ' ' { outside.push_char(char) }
+    }
+  }
+
+  outside
+}
+
+test "nothing shows around the help, at the start or later, and Enter brings the game back" {
+  size = each((80, 24), (100, 30))
+  first = App { ..App.new(8), mode: :reading_help }
+  expect around_help(frame_after("", size, first)) == ""
+  expect frame_after("\r", size, first).text() == frame_after("", size).text()
+  expect around_help(frame_after("n?", size)) == ""
+  expect frame_after("n?\r", size).text() == frame_after("n", size).text()
+}
+
 fn quits(keys: Str) -> Bool { screens.quits(App.new(8), keys) }
 
 test "q asks first, if there's a game to lose" {
