@@ -295,6 +295,24 @@ test "the help explains every mark on a block that's standing" (seed: u32, year:
   }
 }
 
+type Columns = Int where min_columns <= it <= 300
+type Rows = Int where min_rows <= it <= 100
+
+test "in any game and at any size, the help stands alone and closes on the game as it was" (
+  seed: u32,
+  year: Year,
+  columns: Columns,
+  rows: Rows,
+) {
+  set_time_limit(120s)
+  state = App { ..App.new(seed), game: planner.game_in(seed, year) }
+  size: (Int, Int) = (columns, rows)
+  expect around_help(frame_after("?", size, state)) == ""
+  for key in ["\r", "\x1b", "?"] {
+    expect frame_after("?" + key, size, state).runs() == frame_after("", size, state).runs()
+  }
+}
+
 test "the designs are set beside what those in each old block need now" (seed: u32, year: Year) {
   set_time_limit(120s)
   played = planner.game_in(seed, year)
