@@ -94,6 +94,7 @@
   ask, and nor do `q`, `r` and `e` on the closing map. A game is under way only while it has a step
   of its own to undo, so `q` doesn't ask straight after `r` or `e`.
 - Undoing `r` or `e` shows the closing map, even if Tab had flipped it to the first year.
+- Nothing of the game shows around the help, at any size. The other dialogs open over the game.
 - A free home's card names the last ten movers in its chain, and counts the moves before those.
 - With an old block left there are no stars. Otherwise, fewer than 40% of old neighbors next door
   earns one, and anything from there to the three-star mark earns two.

@@ -134,6 +134,7 @@ forecast is checked to be a change that the family can undergo.
 - The keys, by examples and by pressing them at random, early and late in a game. That includes that
   `q` asks first, that looking around leaves the history alone, and that nothing can be moved or
   built once the game is over.
+- That nothing shows around the help, and that closing it brings the game back as it was.
 - Each design's bedrooms, the order of homes that are equally near, and the order of takers.
 - That Tab goes through a swap's whole list, by block and then by door, and that the swap's card and
   notices agree with a slow model in many generated games.

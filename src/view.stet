@@ -46,20 +46,8 @@ fn ask_for_room(edit state: App) {
 }
 
 fn play(edit state: App, street_rows: Size) {
-  header(state)
-  street_view(state, street_rows)
-  ui.row(height: :fixed(cards.lines + 2), () => {
-    if state.mode is :choosing_chain(chains, row) { return cards.chains(state, chains, row) }
-    cards.selection(state)
-    if state.mode is :pairing(anchor) {
-      cards.candidates(state, anchor)
-    } else {
-      cards.news(state.game)
-    }
-  })
-
-  notice(state)
-  ui.key_help()
+  // The help can nearly fill the screen, which would leave only scraps of the game around it.
+  if state.mode is not :reading_help { draw_game(state, street_rows) }
 
   ui.intercept_keys(_ => {
     state.notice = none
@@ -76,6 +64,23 @@ fn play(edit state: App, street_rows: Size) {
     :reading_help => dialogs.help(edit state)
     :quitting => dialogs.confirm_quit(edit state)
   }
+}
+
+fn draw_game(state: App, street_rows: Size) {
+  header(state)
+  street_view(state, street_rows)
+  ui.row(height: :fixed(cards.lines + 2), () => {
+    if state.mode is :choosing_chain(chains, row) { return cards.chains(state, chains, row) }
+    cards.selection(state)
+    if state.mode is :pairing(anchor) {
+      cards.candidates(state, anchor)
+    } else {
+      cards.news(state.game)
+    }
+  })
+
+  notice(state)
+  ui.key_help()
 }
 
 fn street_view(state: App, rows: Size) {
