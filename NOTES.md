@@ -1,11 +1,5 @@
 # Notes
 
-## Open questions
-- **May a swap unsettle a settled household?** The ticket for swaps asks only for enough bedrooms
-  and no stairs that can't be climbed. That alone would let a settled household swap back into an
-  old block, or away from its friends, against rule 7. The rule is kept, so it refuses such a swap,
-  in the same words as for a move.
-
 ## Rules that must always hold
 1. Demolition never begins while anyone lives in the block.
 2. Every household has exactly one address, in a block that's standing. Nobody is ever lost.
@@ -13,7 +7,8 @@
 4. Nobody moves into a home with too few bedrooms, or with stairs that they can't climb.
 5. A household's favorite home is the one nearest its friends, of those that it would accept.
 6. The closing map's count of old neighbors is the true one.
-7. No move unsettles a settled household, and no move of its own takes it farther from its friends.
+7. No move or swap unsettles a settled household, and none of its own takes it farther from its
+   friends.
 8. A household's reason for refusing a home is true, and so is the notice that says why it has no
    home to go to.
 9. Estates 0 to 19 can be cleared in time, and estate 8 can earn three stars.
@@ -32,6 +27,7 @@
 - A household is settled while it's in a new block and its home meets its needs, whatever is
   forecast. It refuses every home in an old block, and any that's farther from its friends. Undo
   still takes back the move that settled it.
+- A friend may move away from a settled household, since otherwise a block might never be emptied.
 - Only a settled household refuses a home on account of its friends. Any other takes any free home
   that meets its needs, old or new.
 - A refusal gives the first reason that applies: bedrooms, stairs, an old block, and then friends.

@@ -42,10 +42,10 @@ nobody into or within its old block, or into an old block that's empty. A row su
 `2 moves  ● 34  ill-housed 0` gives the header's counts after that chain, and there's a row for each
 result that no other chain beats. One `u` takes a whole chain back.
 
-`c` warns of forecasts, but doesn't plan for them. A mover whose family is about to change has a mark
-such as `(soon +1▼)`, and `Won't suit next year: Abdi` names those whose new home will then be too
-small or up stairs that they can't climb. The rows count only this year, and Enter still makes the
-chain.
+`c` warns of forecasts, but doesn't plan for them. A mover whose family is about to change has a
+mark such as `(soon +1▼)`, and `Won't suit next year: Abdi` names those whose new home will then be
+too small or up stairs that they can't climb. The rows count only this year, and Enter still makes
+the chain.
 
 A swap moves two households at once, and needs no free home. Each has to accept the other's home as
 it would a free one, so a settled household won't swap into an old block, or end up farther from its
@@ -109,8 +109,8 @@ Chains:
   nearness to friends, then the most movers in new blocks, and then the fewest bedrooms.
 - A chain is made whole if each move would be accepted, and otherwise not at all. It leaves the same
   estate as those moves would by hand, and takes no time.
-- The movers that are picked for a chain's warning are exactly those who'd be ill-housed if the chain
-  were made and the year then ended, in the order of their moves.
+- The movers that are picked for a chain's warning are exactly those who'd be ill-housed if the
+  chain were made and the year then ended, in the order of their moves.
 
 The score and undo:
 - The counts of old neighbors still next door, friends who share a block, well-housed households
@@ -132,8 +132,8 @@ forecast is checked to be a change that the family can undergo.
 - The screen. Tests read the closing map, the header, the cards and the lists of matches and chains
   in many generated games, and compare them with the proved answers.
 - The keys, by examples and by pressing them at random, early and late in a game. That includes that
-  `q` asks first, that looking around leaves the history alone, and that nothing can be moved or
-  built once the game is over.
+  `q` asks first once a game is under way, that looking around leaves the history alone, that undo
+  goes back through several games, and that nothing can be moved or built once the game is over.
 - That nothing shows around the help, and that closing it brings the game back as it was.
 - Each design's bedrooms, the order of homes that are equally near, and the order of takers.
 - That Tab goes through a swap's whole list, by block and then by door, and that the swap's card and
