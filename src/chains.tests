@@ -309,9 +309,12 @@ test "a chain marks each forecast, and warns of just the movers who are ill-hous
   street = played.game.estate
   changing = street.ids().filter(id => street.households[id].family.outlook is not none)
   for chosen in changing + rng.sample(street.ids(), 1) {
-    for row, offer in street.chains_for(chosen) {
-      var state = on(played, words.name(street, chosen))
-      card = moves(press(edit state, "c" + "\t".repeat(row)))
+    var listed = on(played, words.name(street, chosen))
+    listed.find_chains()
+    :choosing_chain(offered, _) = listed.mode else continue
+    for row, offer in offered {
+      var state = copy listed
+      card = moves(press(edit state, "\t".repeat(row)))
       _ = press(edit state, "\rn")
 
       var expected = offer.moves.map(step => {
