@@ -2,8 +2,9 @@
 
 A terminal game. Replace six worn apartment blocks in 15 years, with one patch of spare ground,
 while 34 households still live there. Build, move people in, and demolish a block once it's empty.
-Each move frees a home for somebody else, and families grow, shrink and age as you go. The closing
-map shows how many old neighbors still live next door.
+Each move frees a home for somebody else, and families grow, shrink and age as you go. Each change
+is forecast a year ahead. A family whose home no longer suits it is ill-housed, and stays there
+until you move it. The closing map shows how many old neighbors still live next door.
 
     ┌╌╌╌╌┬╌╌╌╌┐ ┏━━━━┳━━━━┓     ▮ ▯  a bedroom in use, and a spare one
     ╎Khan╎free╎ ┃free┃free┃     !    a bedroom too few
