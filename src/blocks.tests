@@ -1,4 +1,4 @@
-fn at(plot: PlotNumber, floor: Floor, side: Side) -> Address { Address { plot, floor, side } }
+import ./samples { at }
 
 test "next door is across the landing, above or below, and nowhere else" {
   doors = all_addresses().filter(other => is_next_door(at(2, 1, :left), other))

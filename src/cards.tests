@@ -3,14 +3,8 @@
 import random
 import ./blocks
 import ./estate { Household }
-import ./planner
+import ./planner { Year, app_in }
 import ./screens { Screen }
-
-type Year = Int where 1 <= it <= 15
-
-fn app_in(seed: u32, year: Year) -> App {
-  App { ..App.new(seed), game: planner.game_in(seed, year) }
-}
 
 fn pairing(state: App, anchor: Address, cursor: Address) -> App {
   App { ..state, mode: :pairing(anchor), cursor }

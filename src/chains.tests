@@ -3,9 +3,9 @@ import random
 import ./app { App }
 import ./blocks
 import ./by_hand { address_of, after, holly_with, move, on, place, press_on }
+import ./game { is_same }
 import ./palette
-import ./planner
-import ./random_play { is_same }
+import ./planner { Year, app_in }
 import ./samples { id_of }
 import ./screens { Screen, press }
 import ./words
@@ -257,15 +257,13 @@ test "four moves and a warning of three movers fit the card" {
   expect not is_ill_housed(state, "Ivey")
 }
 
-type Year = Int where 1 <= it <= 15
-
 test "a chain keeps its row's promise, and does just what its card's moves do by hand" (
   seed: u32,
   year: Year,
 ) {
   set_time_limit(120s)
   var rng = random.new(seed)
-  played = App { ..App.new(seed), game: planner.game_in(seed, year) }
+  played = app_in(seed, year)
   for resident in rng.sample(played.game.estate.households, 3) {
     start = on(played, resident.family.name)
     listed = press_on(start, resident.family.name, "c")
@@ -305,7 +303,7 @@ test "a chain marks each forecast, and warns of just the movers who are ill-hous
 ) {
   set_time_limit(120s)
   var rng = random.new(seed)
-  played = App { ..App.new(seed), game: planner.game_in(seed, year) }
+  played = app_in(seed, year)
   street = played.game.estate
   changing = street.ids().filter(id => street.households[id].family.outlook is not none)
   for chosen in changing + rng.sample(street.ids(), 1) {

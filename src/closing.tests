@@ -2,16 +2,14 @@
 // and the estate, which are proved.
 import ./blocks { Address }
 import ./estate { Estate, Id }
-import ./planner
+import ./planner { Year, app_in }
 import ./screens { Screen }
-
-type Year = Int where 1 <= it <= 15
 
 // The player stops working in `year`, and lets the funding run out.
 fn ended(seed: u32, year: Year) -> App {
-  var played = planner.game_in(seed, year)
-  while not played.is_over { played.end_year() }
-  App { ..App.new(seed), game: played }
+  var state = app_in(seed, year)
+  while not state.game.is_over { state.game.end_year() }
+  state
 }
 
 // Returns the two numbers on a bar, once it has checked that the bar is drawn to them.
@@ -92,8 +90,8 @@ test "the closing map and its report are true" (seed: u32, year: Year) {
 test "they're true of games that were won, and Tab shows the first year beside the same report" {
   set_time_limit(120s)
   seed = u32(each(0..6))
-  won = planner.winning_game(seed, 200) else panic("estate {seed} can be won")
-  var state = App { ..App.new(seed), game: won }
+  var state = planner.winning_app(seed)
+  won = state.game
   now = screens.press(edit state, "f")
   expect state.game.is_over
   expect_true_report(now, won.estate)
@@ -106,9 +104,9 @@ test "they're true of games that were won, and Tab shows the first year beside t
 
 test "the header and the street are true during a game" (seed: u32, year: Year) {
   set_time_limit(120s)
-  played = planner.game_in(seed, year)
-  street = played.estate
-  screen = screens.of(App { ..App.new(seed), game: played })
+  state = app_in(seed, year)
+  street = state.game.estate
+  screen = screens.of(state)
   expect_true_map(screen, street)
 
   truth = tally.of(street)

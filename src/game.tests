@@ -1,6 +1,14 @@
 import ./blocks
 import ./samples { at, id_of, small_estate }
 
+// Compares all that a player can see of two games.
+pub fn is_same(a: Game, b: Game) -> Bool {
+  a.estate == b.estate
+    and (a.year, a.is_over) == (b.year, b.is_over)
+    and a.news == b.news
+    and a.chains == b.chains
+}
+
 fn small_game() -> Game { Game { estate: small_estate(), rng: random.new(1) } }
 
 test "a move into a freed home carries its chain on" {

@@ -2,7 +2,7 @@
 import random
 import ./app { App }
 import ./by_hand { after }
-import ./random_play { is_same }
+import ./game { is_same }
 import ./screens { press, quits }
 
 test "undo after r or e brings back the closing map, and then the game before it" {

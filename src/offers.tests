@@ -1,7 +1,7 @@
 // Sets the chains on offer beside a slow model, which makes every possible chain by hand.
 import random
 import ./blocks { PlotNumber }
-import ./planner
+import ./planner { Year }
 import ./samples { at, id_of, small_estate }
 
 test "a household that fits no free home outside its old block is offered one that another leaves" {
@@ -95,8 +95,6 @@ fn expect_best_offered(street: Estate, chosen: Id) {
     expect rivals.all(chain => chain.1.tiebreak <= own.tiebreak)
   }
 }
-
-type Year = Int where 1 <= it <= 15
 
 test "the preferred chain is offered for each unbeaten result, and no other" (
   seed: u32,

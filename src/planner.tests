@@ -2,17 +2,20 @@
 // year it tries a few ways to empty each old block, and keeps the one that parts the fewest
 // neighbors. It orders designs at random.
 import random { Rng }
+import ./app { App }
 import ./blocks { Address, PlotNumber, plot_count }
 import ./designs { Design }
 import ./estate { Id }
 import ./game { Game }
 import ./tally
 
+pub type Year = Int where 1 <= it <= 15
+
 const tries_for_each_block = 10
 const careless_moves = 6
 
 // Plays the same estate again, with other designs, until it wins.
-pub fn winning_game(seed: u32, attempts: Int) -> Game? {
+fn winning_game(seed: u32, attempts: Int) -> Game? {
   var rng = random.new(seed)
   for _ in 0..attempts {
     ended = play(seed, edit rng)
@@ -24,7 +27,7 @@ pub fn winning_game(seed: u32, attempts: Int) -> Game? {
 
 // Plays until `year`, and then makes a few careless moves. That leaves old blocks and new ones,
 // parted friends and ill-housed families, for other tests to look at.
-pub fn game_in(seed: u32, year: Int) -> Game {
+pub fn game_in(seed: u32, year: Year) -> Game {
   var rng = random.new(seed)
   var current = play(seed, edit rng, until: year)
   while current.year < year { current.end_year() }
@@ -33,6 +36,13 @@ pub fn game_in(seed: u32, year: Int) -> Game {
   }
 
   current
+}
+
+pub fn app_in(seed: u32, year: Year) -> App { App { ..App.new(seed), game: game_in(seed, year) } }
+
+// The old blocks are gone, and the game has still to be finished.
+pub fn winning_app(seed: u32) -> App {
+  App { ..App.new(seed), game: winning_game(seed, 200) else panic("estate {seed} can be won") }
 }
 
 // Empties one of the old blocks, if it can, and leaves it standing.

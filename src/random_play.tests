@@ -3,8 +3,8 @@ import random
 import extra/term_ui as ui
 import ./app { App }
 import ./estate { Estate }
-import ./game { Game }
-import ./planner
+import ./game { Game, is_same }
+import ./planner { Year, app_in }
 import ./view
 
 fn expect_rules_kept(before: Estate, after: Estate, is_one_move: Bool) {
@@ -44,15 +44,13 @@ test "no keys break a rule, panic or overflow the screen" (seed: u32, is_large: 
   }
 }
 
-type Year = Int where 1 <= it <= 15
-
 // Keys pressed at random seldom get a block emptied, so this begins partway through a game.
 test "later in a game, the keys keep the rules and undo retraces every step" (
   seed: u32,
   year: Year,
 ) {
   set_time_limit(120s)
-  var rng = random.new(seed), state = App { ..App.new(seed), game: planner.game_in(seed, year) }
+  var rng = random.new(seed), state = app_in(seed, year)
   var session = ui.Session.new((80, 24)), earlier = List<Game>()
   _ = session.render((edit provider) => with ui.View = edit provider { view.show(edit state) })
   for _ in 0..60 {
@@ -79,13 +77,6 @@ test "later in a game, the keys keep the rules and undo retraces every step" (
   }
 
   expect state.past.is_empty()
-}
-
-pub fn is_same(a: Game, b: Game) -> Bool {
-  a.estate == b.estate
-    and (a.year, a.is_over) == (b.year, b.is_over)
-    and a.news == b.news
-    and a.chains == b.chains
 }
 
 test "a game that's under way is only ever left by answering yes" (seed: u32) {

@@ -4,8 +4,8 @@ import ./app { App }
 import ./blocks
 import ./by_hand { address_of, after, holly_with, move, on, place, press_on }
 import ./estate { Estate, Household, Id }
-import ./planner
-import ./random_play { is_same }
+import ./game { is_same }
+import ./planner { Year, app_in }
 import ./screens { Screen, press }
 import ./words
 
@@ -198,15 +198,13 @@ fn complaint(street: Estate, swapped: [Household], id: Id) -> Text? {
   "{family.name} won't move away from friends."
 }
 
-type Year = Int where 1 <= it <= 15
-
 test "Enter does what the card and the model say, and Tab offers just those that it swaps with" (
   seed: u32,
   year: Year,
 ) {
   set_time_limit(120s)
   var rng = random.new(seed)
-  start = App { ..App.new(seed), game: planner.game_in(seed, year) }
+  start = app_in(seed, year)
   street = start.game.estate
   first = rng.choice(street.ids()) else panic("somebody lives here")
   name = words.name(street, first)

@@ -1,5 +1,5 @@
 // A Session runs the view with no terminal. These tests play estate 8.
-import ./planner
+import ./planner { Year, app_in }
 import ./screens
 
 fn frame_after(keys: Str, size: (Int, Int) = (80, 24), take state: App = App.new(8)) -> tui.Frame {
@@ -142,9 +142,7 @@ test "when the funding runs out, the closing map gives the count" {
 }
 
 test "the count on the closing map is the number of ties that it draws" {
-  won = planner.winning_game(8, 200) else panic("estate 8 can be won")
-  lines =
-    frame_after("f", state: App { ..App.new(8), game: won }).text().lines().map(line => "{line}")
+  lines = frame_after("f", state: planner.winning_app(8)).text().lines().map(line => "{line}")
   map = lines[1..=picture.min_rows].join("")
   expect lines[16].contains(
     " {map.count("●") + map.count("♥")} of 38 pairs of old neighbors still live next door"
@@ -155,10 +153,11 @@ test "the count on the closing map is the number of ties that it draws" {
 test "f finishes only once the old blocks are gone" {
   expect screen_after("f").contains("The work isn't finished")
 
-  won = planner.winning_game(8, 200) else panic("estate 8 can be won")
-  state = App { ..App.new(8), game: won }
+  state = planner.winning_app(8)
   expect frame_after("", state: state).text().contains("press f to finish")
-  expect frame_after("f", state: state).text().contains("the closing map, in year {won.year}")
+  expect frame_after("f", state: state)
+    .text()
+    .contains("the closing map, in year {state.game.year}")
 }
 
 test "from the closing map you can look back, undo, retry or go on" {
@@ -277,14 +276,12 @@ test "q quits a small window at once, before a game has begun or after it has en
   expect session.has_quit()
 }
 
-type Year = Int where 1 <= it <= 15
-
 test "the help explains every mark on a block that's standing" (seed: u32, year: Year) {
   set_time_limit(120s)
-  played = planner.game_in(seed, year)
-  screen = screens.of(App { ..App.new(seed), game: played })
+  state = app_in(seed, year)
+  screen = screens.of(state)
   help = help_words()
-  for home in blocks.all_addresses().filter(home => played.estate.home(home) is not none) {
+  for home in blocks.all_addresses().filter(home => state.game.estate.home(home) is not none) {
     (column, row) = screens.door(home)
 
     // This takes in the apartment, its ceiling and the wall on its right.
@@ -305,7 +302,7 @@ test "in any game and at any size, the help stands alone and closes on the game 
   rows: Rows,
 ) {
   set_time_limit(120s)
-  state = App { ..App.new(seed), game: planner.game_in(seed, year) }
+  state = app_in(seed, year)
   size: (Int, Int) = (columns, rows)
   expect around_help(frame_after("?", size, state)) == ""
   for key in ["\r", "\x1b", "?"] {
@@ -315,15 +312,14 @@ test "in any game and at any size, the help stands alone and closes on the game 
 
 test "the designs are set beside what those in each old block need now" (seed: u32, year: Year) {
   set_time_limit(120s)
-  played = planner.game_in(seed, year)
-  state = App { ..App.new(seed), game: played, mode: :choosing_design }
+  state = App { ..app_in(seed, year), mode: :choosing_design }
   screen = frame_after("", state: state).text()
-  for number, plot in played.estate.plots {
+  for number, plot in state.game.estate.plots {
     :standing(block) = plot else continue
     if not block.is_old { continue }
 
     (_, some(rest)) = screen.cut_text("│   {block.name.pad_end(7)}") else panic("no {block.name}")
-    needs = played.estate.households
+    needs = state.game.estate.households
       .filter(household => household.address.plot == number)
       .map(household => {
         family = household.family
@@ -339,16 +335,11 @@ test "a mover's friends and old neighbors stand out, and refused homes fade" (
   year: Year,
 ) {
   set_time_limit(120s)
-  played = planner.game_in(seed, year)
-  street = played.estate
+  state = app_in(seed, year)
+  street = state.game.estate
   id = street.ids()[Int(seed) % 34]
   mover = street.households[id]
-  screen = screens.of(App {
-    ..App.new(seed),
-    game: played,
-    mode: :pairing(mover.address),
-    cursor: mover.address,
-  })
+  screen = screens.of(App { ..state, mode: :pairing(mover.address), cursor: mover.address })
 
   for other_id: Id, other in street.households {
     style = screen.name_style(other.address)
