@@ -11,10 +11,11 @@ pub fn after(keys: Str) -> App {
   state
 }
 
+pub fn screen_after(keys: Str) -> Screen { screens.of(App.new(8), keys) }
+
 // Moves these households to Holly 1, Holly 2 and so on.
 pub fn holly_with(names: [Str]) -> App {
-  var state = App.new(8)
-  _ = screens.press(edit state, "b1n")
+  var state = after("b1n")
   for index, name in names { move(edit state, name, "Holly {index + 1}") }
   state
 }
@@ -34,10 +35,7 @@ pub fn on(state: App, name: Str) -> App {
   App { ..state, cursor: address_of(state, name), notice: none }
 }
 
-pub fn press_on(start: App, name: Str, keys: Str) -> Screen {
-  var state = on(start, name)
-  screens.press(edit state, keys)
-}
+pub fn press_on(start: App, name: Str, keys: Str) -> Screen { screens.of(on(start, name), keys) }
 
 // Presses Enter to confirm a move, and returns the notice.
 pub fn offer(edit state: App, name: Str, home: Str) -> Text {

@@ -4,15 +4,10 @@ import random
 import ./blocks
 import ./estate { Household }
 import ./planner { Year, app_in }
-import ./screens { Screen }
+import ./screens
 
 fn pairing(state: App, anchor: Address, cursor: Address) -> App {
   App { ..state, mode: :pairing(anchor), cursor }
-}
-
-// The left card's lines are joined, so it doesn't matter where they wrap.
-fn left_card(screen: Screen) -> Text {
-  List.filled_by(lines, line => copy screen.at(2, 16 + line, 40).trim()).join(" ").trim()
 }
 
 fn some_households(street: Estate, seed: u32) -> List<Id> {
@@ -67,9 +62,9 @@ test "a household's card tells of the home that it has now" (seed: u32, year: Ye
   street = state.game.estate
   for id, resident in street.households {
     screen = screens.of(App { ..state, cursor: resident.address })
-    card = left_card(screen)
+    card = screen.card_text(:main)
     (family, home) = (resident.family, street.home_of(Id.at(street.households, id)))
-    expect screen.row(15).contains("{family.name}, at {name_of(street, resident.address)} ")
+    expect screen.title(:main) == "{family.name}, at {name_of(street, resident.address)}"
     expect screens.numbers(card) == [family.people, (family.people + 1) / 2, home.bedrooms]
     expect card.contains("no stairs") == family.needs_step_free
     expect card.contains("step-free") == home.is_step_free
@@ -97,11 +92,10 @@ test "a move's card tells of the home on offer, and Enter does just what it says
         var state = pairing(start, anchor, cursor)
         screen = screens.of(state)
         answer = answer_to(street, id, to)
-        expect screen.row(15).contains(
-          "{mover.family.name}: {name_of(street, mover.address)} → {name_of(street, to)} "
-        )
-        expect left_card(screen).contains(answer)
-        expect left_card(screen).ends_with(friends_seen_from(street, mover, to))
+        expect screen.title(:main)
+          == "{mover.family.name}: {name_of(street, mover.address)} → {name_of(street, to)}"
+        expect screen.card_text(:main).contains(answer)
+        expect screen.card_text(:main).ends_with(friends_seen_from(street, mover, to))
 
         _ = screens.press(edit state, "\r")
         var expected = copy street.households
@@ -134,8 +128,8 @@ test "Enter on a household with nowhere to go says why" (seed: u32, year: Year) 
   start = app_in(seed, year)
   street = start.game.estate
   for id in street.ids().filter(id => street.choices(id).is_empty()) {
-    var state = App { ..start, cursor: street.households[id].address }
-    expect screens.press(edit state, "\r").notice() == notice_for(street, id)
+    state = App { ..start, cursor: street.households[id].address }
+    expect screens.of(state, "\r").notice() == notice_for(street, id)
   }
 }
 
@@ -158,7 +152,7 @@ test "a chain's card accounts for every move, and ends with the latest" (
 
   chain = state.game.chain_to(state.cursor) else return
   names = chain.movers.map(id => state.game.estate.households[id].family.name)
-  card = left_card(screens.of(state))
+  card = screens.of(state).card_text(:main)
   (_, some(links)) = card.cut_text("Chain of {names.size}: ") else panic("no chain in {card}")
 
   // The earliest movers may be counted and not named.
@@ -174,7 +168,7 @@ fn expect_list(state: App, anchor: Address, moves: [(Id, Address)]) {
   for page in moves.chunks(lines) {
     shown = page.map(((id, to)) => if is_of_homes { to } else { street.households[id].address })
     screen = screens.of(pairing(state, anchor, shown[0]))
-    expect screen.row(15).contains("({moves.size})")
+    expect screen.title(:side).ends_with("({moves.size})")
 
     for line, (id, to) in page {
       mover = street.households[id]
@@ -182,7 +176,7 @@ fn expect_list(state: App, anchor: Address, moves: [(Id, Address)]) {
         other => blocks.is_next_door(other.first_address, mover.first_address)
           and blocks.is_next_door(other.address, to)
       )
-      text = screen.at(46, 16 + line, 32).words().list().join(" ")
+      text = screen.card(:side)[line].words().list().join(" ")
       rooms = picture.rooms_in_use(mover.family, street.home(to) else panic("it isn't a home"))
       expect text
         == "{mover.family.name} {name_of(street, shown[line])} {rooms} ♥ {street.company(id, to)} ● {neighbors}"
@@ -217,7 +211,8 @@ test "a home's list has those nearest their friends first, and whoever left it l
     expect takers
       .map(id => (-street.company(id, to), -street.old_neighbors_near(id, to).size))
       .is_sorted()
-    expect left_card(screens.of(App { ..state, cursor: to }))
+    expect screens.of(App { ..state, cursor: to })
+      .card_text(:main)
       .contains("{takers.size.with_noun("household", "households")} would take it.")
 
     last = takers.filter(id => id == state.game.chain_to(to)?.movers.last())

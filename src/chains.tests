@@ -23,22 +23,21 @@ fn only_tran_in_gorse() -> App {
   state
 }
 
-fn moves(screen: Screen) -> List<Text> { screen.card_lines(2, 40) }
-fn rows(screen: Screen) -> List<Text> { screen.card_lines(46, 32) }
-
 test "c lists a household's chains, and gives the moves in order" {
   screen = press_on(App.new(8), "Vega", "c")
-  expect screen.shows("Chains for Vega (1)") and rows(screen) == ["3 moves ● 32 ill-housed 0"]
-  expect moves(screen)
+  expect screen.shows("Chains for Vega (1)")
+    and screen.card(:side) == ["3 moves  ● 32  ill-housed 0"]
+  expect screen.card(:main)
     == ["Chen: Ash 6 → Cedar 5", "Ford: Ash 4 → Ash 6", "Vega: Elder 5 → Ash 4 (soon +1)"]
 }
 
 test "no chain leads into a household's own old block, though it can move there by hand" {
   var state = App.new(8)
   screen = press_on(state, "Lund", "c")
-  expect rows(screen) == ["2 moves ● 34 ill-housed 0"]
-  expect moves(screen)[0] == "Chen: Ash 6 → Cedar 5"
-  expect moves(screen)[1].starts_with("Lund: Elder") and moves(screen)[1].ends_with("→ Ash 6")
+  expect screen.card(:side) == ["2 moves  ● 34  ill-housed 0"]
+  expect screen.card(:main)[0] == "Chen: Ash 6 → Cedar 5"
+  expect screen.card(:main)[1].starts_with("Lund: Elder")
+    and screen.card(:main)[1].ends_with("→ Ash 6")
   move(edit state, "Lund", "Elder 1")
 }
 
@@ -62,21 +61,21 @@ test "when no free home suits a household, Enter suggests c only if it has a cha
 
 test "of two chains that tie, one is offered" {
   screen = press_on(gray_in_elder(), "Vega", "c")
-  expect rows(screen) == ["2 moves ● 32 ill-housed 0"]
-  expect moves(screen) == ["Ford: Ash 4 → Cedar 6", "Vega: Elder 5 → Ash 4 (soon +1)"]
+  expect screen.card(:side) == ["2 moves  ● 32  ill-housed 0"]
+  expect screen.card(:main) == ["Ford: Ash 4 → Cedar 6", "Vega: Elder 5 → Ash 4 (soon +1)"]
 }
 
 test "Tab and Shift-Tab go through the chains, and wrap around" {
   state = after("b1nn")
   first = press_on(state, "Moss", each("c", "c\t\t", "c\t\x1b[Z"))
   expect first.shows("Chains for Moss (2)")
-  expect rows(first) == ["1 move ● 36 ill-housed 1", "2 moves ● 34 ill-housed 0"]
-  expect moves(first) == ["Moss: Gorse 2 → Holly 1"]
-  expect first.style(46, 16).reverse and not first.style(46, 17).reverse
+  expect first.card(:side) == ["1 move   ● 36  ill-housed 1", "2 moves  ● 34  ill-housed 0"]
+  expect first.card(:main) == ["Moss: Gorse 2 → Holly 1"]
+  expect first.line_style(:side, 0).reverse and not first.line_style(:side, 1).reverse
 
   second = press_on(state, "Moss", each("c\t", "c\x1b[Z"))
-  expect moves(second) == ["Abdi: Birch 2 → Holly 2", "Moss: Gorse 2 → Birch 2"]
-  expect second.style(46, 17).reverse and not second.style(46, 16).reverse
+  expect second.card(:main) == ["Abdi: Birch 2 → Holly 2", "Moss: Gorse 2 → Birch 2"]
+  expect second.line_style(:side, 1).reverse and not second.line_style(:side, 0).reverse
 }
 
 fn picked_out(state: App, screen: Screen) -> List<Text> {
@@ -93,8 +92,8 @@ test "the street picks out the homes in the selected chain" {
 
 test "a long chain is offered alone if it beats every shorter one" {
   screen = press_on(only_tran_in_gorse(), "Tran", "c")
-  expect rows(screen) == ["4 moves ● 37 ill-housed 0"]
-  expect moves(screen) == [
+  expect screen.card(:side) == ["4 moves  ● 37  ill-housed 0"]
+  expect screen.card(:main) == [
     "Jung: Holly 5 → Holly 3",
     "Aziz: Holly 6 → Holly 5",
     "Pham: Holly 4 → Holly 6",
@@ -105,8 +104,8 @@ test "a long chain is offered alone if it beats every shorter one" {
 test "a settled household has chains too, but none that takes it from its friends" {
   state = holly_with(["Moss", "Kerr"])
   screen = press_on(state, "Kerr", "c")
-  expect rows(screen) == ["1 move ● 36 ill-housed 0"]
-    and moves(screen) == ["Kerr: Holly 2 → Holly 3"]
+  expect screen.card(:side) == ["1 move   ● 36  ill-housed 0"]
+    and screen.card(:main) == ["Kerr: Holly 2 → Holly 3"]
   expect press_on(state, "Moss", "c").notice() == "No chain of up to 4 moves works for Moss."
 }
 
@@ -182,8 +181,8 @@ test "no chain refills an old block that has just been emptied" {
 
   state = on(state, "Bell")
   screen = press(edit state, "c")
-  expect rows(screen) == ["3 moves ● 32 ill-housed 1", "4 moves ● 26 ill-housed 0"]
-  expect moves(screen)
+  expect screen.card(:side) == ["3 moves  ● 32  ill-housed 1", "4 moves  ● 26  ill-housed 0"]
+  expect screen.card(:main)
     == ["Ford: Holly 2 → Holly 6", "Chen: Holly 1 → Holly 2", "Bell: Cedar 3 → Holly 1"]
 
   _ = press(edit state, "\r")
@@ -214,22 +213,23 @@ test "there's no chain if only an empty old block has room, until somebody moves
 
   move(edit state, "Bell", "Ash 4")
   screen = press_on(state, "Shah", "c")
-  expect rows(screen) == ["1 move ● 31 ill-housed 0"] and moves(screen) == ["Shah: Cedar 4 → Ash 6"]
+  expect screen.card(:side) == ["1 move   ● 31  ill-housed 0"]
+    and screen.card(:main) == ["Shah: Cedar 4 → Ash 6"]
 }
 
 test "a chain warns of a home that won't suit next year, and Enter still makes it" {
   state = after("b1n")
   screen = press_on(state, "Abdi", "c")
-  expect rows(screen) == ["1 move ● 36 ill-housed 0"]
-  expect moves(screen) == ["Abdi: Birch 2 → Cedar 5 (soon +1▼)", "Won't suit next year: Abdi"]
-  expect screen.style(2, 17) == palette.trouble
+  expect screen.card(:side) == ["1 move   ● 36  ill-housed 0"]
+  expect screen.card(:main) == ["Abdi: Birch 2 → Cedar 5 (soon +1▼)", "Won't suit next year: Abdi"]
+  expect screen.line_style(:main, 1) == palette.trouble
   expect press_on(state, "Abdi", "c\r").notice() == "Abdi moved to Cedar 5, which frees Birch 2."
 }
 
 test "the warning is about the chain that's selected" {
   state = after("n".repeat(7))
-  expect moves(press_on(state, "Shah", "c")) == ["Shah: Cedar 4 → Elder 1 (soon +1▼)"]
-  expect moves(press_on(state, "Shah", "c\t")) == [
+  expect press_on(state, "Shah", "c").card(:main) == ["Shah: Cedar 4 → Elder 1 (soon +1▼)"]
+  expect press_on(state, "Shah", "c\t").card(:main) == [
     "Boyd: Elder 4 → Elder 1",
     "Shah: Cedar 4 → Elder 4 (soon +1▼)",
     "Won't suit next year: Shah",
@@ -244,7 +244,7 @@ test "four moves and a warning of three movers fit the card" {
   var state = App.new(1)
   _ = press(edit state, "nnnn")
   state = on(state, "Jung")
-  expect moves(press(edit state, "c\t")) == [
+  expect press(edit state, "c\t").card(:main) == [
     "Ivey: Elder 6 → Gorse 2",
     "Boyd: Elder 5 → Elder 6 (soon ▼)",
     "Hall: Elder 4 → Elder 5 (soon +1)",
@@ -269,11 +269,11 @@ test "a chain keeps its row's promise, and does just what its card's moves do by
     listed = press_on(start, resident.family.name, "c")
     if listed.notice().starts_with("No chain") { continue }
 
-    for row, promise in rows(listed) {
+    for row, promise in listed.card(:side) {
       var state = copy start, manual = copy start
       offered = press(edit state, "c" + "\t".repeat(row))
       var last_notice = ""
-      steps = moves(offered).filter(line => not line.starts_with("Won't suit next year: "))
+      steps = offered.card(:main).filter(line => not line.starts_with("Won't suit next year: "))
       for line in steps {
         (proposal, _) = line.cut_text(" (soon ")
         (name, some(homes)) = proposal.cut_text(": ") else panic("{line} has no mover")
@@ -312,7 +312,7 @@ test "a chain marks each forecast, and warns of just the movers who are ill-hous
     :choosing_chain(offered, _) = listed.mode else continue
     for row, offer in offered {
       var state = copy listed
-      card = moves(press(edit state, "\t".repeat(row)))
+      card = press(edit state, "\t".repeat(row)).card(:main)
       _ = press(edit state, "\rn")
 
       var expected = offer.moves.map(step => {

@@ -5,7 +5,7 @@ import ./app { App }
 import ./estate { Estate }
 import ./game { Game, is_same }
 import ./planner { Year, app_in }
-import ./view
+import ./screens
 
 fn expect_rules_kept(before: Estate, after: Estate, is_one_move: Bool) {
   expect after.households.size == 34
@@ -26,21 +26,20 @@ test "no keys break a rule, panic or overflow the screen" (seed: u32, is_large: 
   set_time_limit(120s)
   var rng = random.new(seed), state = App.new(seed)
   var session = ui.Session.new(if is_large { (141, 40) } else { (80, 24) })
-  _ = session.render((edit provider) => with ui.View = edit provider { view.show(edit state) })
+  _ = screens.render(edit session, edit state)
   for _ in 0..100 {
     before = copy state
     event = rng.choice(session.active_events()) else panic("some key is always live")
     if event is :key(:char('q'), _) { continue }
     session.send_event(event)
-    frame =
-      session.render((edit provider) => with ui.View = edit provider { view.show(edit state) })
+    screen = screens.render(edit session, edit state)
 
     expect_rules_kept(
       before.game.estate,
       state.game.estate,
       is_one_move: state.past.size > before.past.size,
     )
-    expect not frame.text().contains("…")
+    expect not screen.shows("…")
   }
 }
 
@@ -52,15 +51,14 @@ test "later in a game, the keys keep the rules and undo retraces every step" (
   set_time_limit(120s)
   var rng = random.new(seed), state = app_in(seed, year)
   var session = ui.Session.new((80, 24)), earlier = List<Game>()
-  _ = session.render((edit provider) => with ui.View = edit provider { view.show(edit state) })
+  _ = screens.render(edit session, edit state)
   for _ in 0..60 {
     before = copy state.game
     event = rng.choice(session.active_events()) else panic("some key is always live")
     if event is :key(:char('q'), _) { continue }
     session.send_event(event)
-    frame =
-      session.render((edit provider) => with ui.View = edit provider { view.show(edit state) })
-    expect not frame.text().contains("…")
+    screen = screens.render(edit session, edit state)
+    expect not screen.shows("…")
 
     is_undo = event is :key(:char('u'), _)
     expect_rules_kept(before.estate, state.game.estate, is_one_move: not is_undo)
@@ -86,14 +84,13 @@ test "a game that's under way is only ever left by answering yes" (seed: u32) {
   state.end_year()
   for _ in 0..60 {
     if rng.chance(0.2) { session.resize(sizes[rng.below(sizes.size)]) }
-    frame =
-      session.render((edit provider) => with ui.View = edit provider { view.show(edit state) })
+    screen = screens.render(edit session, edit state)
     before = copy state
     event = rng.choice(session.active_events()) else panic("some key is always live")
     session.send_event(event)
-    _ = session.render((edit provider) => with ui.View = edit provider { view.show(edit state) })
+    _ = screens.render(edit session, edit state)
 
-    is_yes = event is :key(:char('y'), _) and frame.text().contains("y quit")
+    is_yes = event is :key(:char('y'), _) and screen.shows("y quit")
     if not before.past.is_empty() and not before.game.is_over {
       expect session.has_quit() == is_yes
       expect state.past.size >= before.past.size - if event is :key(:char('u'), _) { 1 } else { 0 }

@@ -35,8 +35,7 @@ fn look_at(state: App, home: Str) -> Screen {
 
 // Returns the screen that Enter on a home leads to.
 fn enter_on(state: App, home: Str) -> Screen {
-  var looking = App { ..state, cursor: place(state, home) }
-  screens.press(edit looking, "\r")
+  screens.of(App { ..state, cursor: place(state, home) }, "\r")
 }
 
 test "a settled household can't be led away from its friends by way of an old block" {
@@ -49,7 +48,7 @@ test "a settled household can't be led away from its friends by way of an old bl
 test "a settled household lists only new homes, and its favorite is one of them" {
   screen = enter_on(kerr_settled(), "Holly 2")
   expect screen.shows("Homes for Kerr (4)")
-  expect List.filled_by(4, line => screen.at(51, 16 + line, 7))
+  expect screen.card(:side).map(line => copy line[5..12])
     == ["Holly 3", "Holly 5", "Holly 6", "Holly 4"]
   expect screen.shows("Kerr: Holly 2 → Holly 3") and screen.shows("it's their favorite free home.")
 }

@@ -6,12 +6,10 @@ import ./by_hand { address_of, after, holly_with, move, on, place, press_on }
 import ./estate { Estate, Household, Id }
 import ./game { is_same }
 import ./planner { Year, app_in }
-import ./screens { Screen, press }
+import ./screens { press }
 import ./words
 
 const shift_tab = "\x1b[Z"
-
-fn card(screen: Screen) -> List<Text> { screen.card_lines(2, 40) }
 
 fn under_cursor(state: App) -> Text {
   words.name(state.game.estate, state.selected() else panic("the cursor is on no household"))
@@ -43,12 +41,12 @@ test "the arrows go anywhere, and Tab comes back to the first partner" {
 }
 
 test "the main card gives both moves" {
-  expect card(press_on(App.new(8), "Vega", "s"))
+  expect press_on(App.new(8), "Vega", "s").card(:main)
     == ["Vega: Elder 5 → Ash 4", "Ford: Ash 4 → Elder 5", "Yes, they both agree."]
 }
 
 test "the line of keys gives those for choosing a swap" {
-  expect press_on(App.new(8), "Vega", "s").row(23).trim()
+  expect press_on(App.new(8), "Vega", "s").line_of_keys()
     == "enter swap  tab next household  escape cancel"
 }
 
@@ -106,7 +104,7 @@ test "Enter swaps them and leaves the cursor where it is, and one undo puts both
 fn expect_refusal(start: App, first: Str, second: Str, reason: Str) {
   var state = on(begun(start, first), second)
   screen = press(edit state, "\r")
-  expect screen.notice() == reason and card(screen)[2] == reason
+  expect screen.notice() == reason and screen.card(:main)[2] == reason
   expect is_same(state.game, start.game) and state.past.size == start.past.size
   expect state.mode is :swapping(_) and under_cursor(state) == second
 }
@@ -217,7 +215,7 @@ test "Enter does what the card and the model say, and Tab offers just those that
     var state = App { ..start, mode: :swapping(first), cursor: other.address }
     here = words.address(street, street.households[first].address)
     there = words.address(street, other.address)
-    expect card(screens.of(state)) == [
+    expect screens.of(state).card(:main) == [
       "{name}: {here} → {there}",
       "{other.family.name}: {there} → {here}",
       reason else "Yes, they both agree.",

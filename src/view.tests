@@ -1,68 +1,61 @@
 // A Session runs the view with no terminal. These tests play estate 8.
+import ./by_hand { after, screen_after }
 import ./planner { Year, app_in }
-import ./screens
-
-fn frame_after(keys: Str, size: (Int, Int) = (80, 24), take state: App = App.new(8)) -> tui.Frame {
-  var session = ui.Session.new(size)
-  session.send_keys(keys, uses_alt: false)
-  session.render((edit provider) => with ui.View = edit provider { show(edit state) })
-}
-
-fn screen_after(keys: Str) -> Text { frame_after(keys).text() }
+import ./screens { Screen, quits }
 
 test "the street fits the smallest screen, with the cursor on the spare ground" {
   screen = screen_after("")
-  expect screen.contains("Year 1 of 15    Old blocks 6    Old neighbors next door 38/38")
-  expect screen.contains("Ash       Birch      Cedar      Elder       Fir     ▸ spare ◂    Gorse")
+  expect screen.shows("Year 1 of 15    Old blocks 6    Old neighbors next door 38/38")
+  expect screen.shows("Ash       Birch      Cedar      Elder       Fir     ▸ spare ◂    Gorse")
 }
 
 test "the arrows and hjkl move the cursor, which wraps around and stays indoors" {
-  expect screen_after(each("lk", "\x1b[C\x1b[A")).contains("Tran, at Gorse 3")
-  expect screen_after("lll").contains("Ruiz, at Ash 1")
-  expect screen_after("kkkkh").contains("Reid, at Fir 6")
+  expect screen_after(each("lk", "\x1b[C\x1b[A")).shows("Tran, at Gorse 3")
+  expect screen_after("lll").shows("Ruiz, at Ash 1")
+  expect screen_after("kkkkh").shows("Reid, at Fir 6")
 }
 
 test "a household's card gives its needs, its home and its friends" {
   screen = screen_after("llll")
-  expect screen.contains("1 bedroom, no stairs") and screen.contains("Has 1 bedroom, step-free")
-  expect screen.contains("Friends: Ford next door")
+  expect screen.shows("1 bedroom, no stairs") and screen.shows("Has 1 bedroom, step-free")
+  expect screen.shows("Friends: Ford next door")
 }
 
 test "a small screen says what it needs" {
-  expect frame_after("", each((79, 24), (80, 23))).text().contains("80 by 24")
+  expect screens.of(App.new(8), size: each((79, 24), (80, 23))).shows("80 by 24")
 }
 
 test "a free home lists its takers, and a move leaves the cursor on the home that it frees" {
   offered = screen_after("\t\t\r")
-  expect offered.contains("Boyd: Elder 4 → Elder 1") and offered.contains("Takers for Elder 1 (30)")
+  expect offered.shows("Boyd: Elder 4 → Elder 1") and offered.shows("Takers for Elder 1 (30)")
 
   moved = screen_after("\t\t\r\r")
-  expect moved.contains("Boyd moved to Elder 1, which frees Elder 4.")
-  expect moved.contains("Elder 4, free") and moved.contains("Old neighbors next door 37/38")
+  expect moved.shows("Boyd moved to Elder 1, which frees Elder 4.")
+  expect moved.shows("Elder 4, free") and moved.shows("Old neighbors next door 37/38")
 }
 
 test "Enter carries a chain on with somebody else" {
   screen = screen_after("\t\t\r\r\r\r")
-  expect screen.contains("Chain of 2: Boyd ← ") and not screen.contains("Boyd ← Boyd")
+  expect screen.shows("Chain of 2: Boyd ← ") and not screen.shows("Boyd ← Boyd")
 }
 
 test "a long chain isn't cut off before its open end" {
   screen = screen_after("\t\t" + "\r\r".repeat(22))
-  expect screen.contains("Chain of 22: ") and screen.contains("← ?") and not screen.contains("…")
+  expect screen.shows("Chain of 22: ") and screen.shows("← ?") and not screen.shows("…")
 }
 
 test "a household starts at its favorite home, and says so of another" {
-  expect screen_after("lllk\r").contains("Yes, it's their favorite free home.")
-  expect screen_after("lllk\r\t").contains("Yes, though they'd prefer Cedar 5.")
+  expect screen_after("lllk\r").shows("Yes, it's their favorite free home.")
+  expect screen_after("lllk\r\t").shows("Yes, though they'd prefer Cedar 5.")
   expect screen_after("lllk\r\t\x1b[Z") == screen_after("lllk\r")
 }
 
 test "a refusal gives its reason and moves nobody" {
   screen = screen_after("\t\rl\r")
-  expect screen.count("Zulu needs 2 bedrooms.") == 2 and screen.contains("╎free╎Gray╎")
-  expect screen_after("\t\rh\r").contains("Ward can't climb the stairs.")
-  expect screen_after("lk\r").contains("No free home suits Tran (6 people: 3 bedrooms).")
-  expect screen_after("\r").contains("Nobody can live here now.")
+  expect screen.count("Zulu needs 2 bedrooms.") == 2 and screen.shows("╎free╎Gray╎")
+  expect screen_after("\t\rh\r").shows("Ward can't climb the stairs.")
+  expect screen_after("lk\r").shows("No free home suits Tran (6 people: 3 bedrooms).")
+  expect screen_after("\r").shows("Nobody can live here now.")
 }
 
 test "Escape puts the cursor back, and the next key clears a notice" {
@@ -75,18 +68,18 @@ const gorse_emptied = "b3nnllk\r\rj\r\rl\r\rk\r\rk\r\rh\r\r"
 
 test "b offers the designs from anywhere, beside what each old block needs" {
   screen = screen_after("hhhb")
-  expect screen.contains("1 Walk-up        2 Family house   3 Lift house     4 Tower")
-  expect screen.contains("Gorse  ▮▮▮   ▮▮    ▮▮    ▮▮    ▮▼    ▮ ")
+  expect screen.shows("1 Walk-up        2 Family house   3 Lift house     4 Tower")
+  expect screen.shows("Gorse  ▮▮▮   ▮▮    ▮▮    ▮▮    ▮▼    ▮ ")
   expect screen_after("hhhb\x1b") == screen_after("")
-  expect screen_after("b1b").contains("No ground is spare.")
+  expect screen_after("b1b").shows("No ground is spare.")
 }
 
 test "the designs are shown as they are, and each key builds its own" {
   offer = screen_after("b")
-  expect offer.contains("┃▯  ┃▯▯ ┃        ┃▯▯▯┃▯▯▯┃        ┃▯▯▯↕▯▯ ┃        ┃▯▯▯↕▯▯ ┃")
-  expect offer.contains("6 homes          4 homes          6 homes          8 homes")
-  expect offer.contains("stairs           stairs           lift             lift")
-  expect offer.contains("1 year           1 year           2 years          2 years")
+  expect offer.shows("┃▯  ┃▯▯ ┃        ┃▯▯▯┃▯▯▯┃        ┃▯▯▯↕▯▯ ┃        ┃▯▯▯↕▯▯ ┃")
+  expect offer.shows("6 homes          4 homes          6 homes          8 homes")
+  expect offer.shows("stairs           stairs           lift             lift")
+  expect offer.shows("1 year           1 year           2 years          2 years")
 
   (key, opening, lift) = each(
     ("1", "6 homes open in 1 year.", "no lift."),
@@ -94,55 +87,53 @@ test "the designs are shown as they are, and each key builds its own" {
     ("3", "6 homes open in 2 years.", "a lift."),
     ("4", "8 homes open in 2 years.", "a lift."),
   )
-  expect screen_after("b" + key).contains(opening) and screen_after("b" + key).contains(lift)
+  expect screen_after("b" + key).shows(opening) and screen_after("b" + key).shows(lift)
 }
 
 test "a block opens as the years pass, and the news tells how families have changed" {
-  expect screen_after("b4").contains("Its 8 homes open in 2 years.")
-  expect screen_after("b2").contains("Bedrooms from the ground up: 3+3, 3+3.")
+  expect screen_after("b4").shows("Its 8 homes open in 2 years.")
+  expect screen_after("b2").shows("Bedrooms from the ground up: 3+3, 3+3.")
   screen = screen_after("b4nn")
-  expect screen.contains("Holly opened") and screen.contains("Holly 1, free")
-  expect screen.contains("Abdi: a parent moved in") and screen.contains("Ill-housed 1")
-  expect screen.contains("Soon: Webb +1 Nash +1▼ Boyd +1")
+  expect screen.shows("Holly opened") and screen.shows("Holly 1, free")
+  expect screen.shows("Abdi: a parent moved in") and screen.shows("Ill-housed 1")
+  expect screen.shows("Soon: Webb +1 Nash +1▼ Boyd +1")
 }
 
 test "the wrecking ball waits until a block is empty" {
-  expect screen_after("ld").contains("The wrecking ball waits: 6 households still live here.")
-  expect screen_after("d").contains("There's no block standing here to demolish.")
-  expect screen_after(gorse_emptied).contains("Gorse is empty.")
-  expect screen_after(gorse_emptied + "d").contains("Gorse, coming down")
-  expect screen_after(gorse_emptied + "dn").contains("Old blocks 5")
+  expect screen_after("ld").shows("The wrecking ball waits: 6 households still live here.")
+  expect screen_after("d").shows("There's no block standing here to demolish.")
+  expect screen_after(gorse_emptied).shows("Gorse is empty.")
+  expect screen_after(gorse_emptied + "d").shows("Gorse, coming down")
+  expect screen_after(gorse_emptied + "dn").shows("Old blocks 5")
 }
 
 test "a block isn't called empty while its last household is there" {
   one_left = gorse_emptied.trim_suffix("h\r\r")
-  expect screen_after(one_left + "d").contains("1 household still lives here.")
-  expect not screen_after(one_left + each("", "k")).contains("is empty")
+  expect screen_after(one_left + "d").shows("1 household still lives here.")
+  expect not screen_after(one_left + each("", "k")).shows("is empty")
 }
 
 test "an empty new block can be demolished too" {
-  expect screen_after("b1nd").contains("Holly, coming down")
-  expect screen_after("b1ndn").contains("▸ spare ◂")
-    and screen_after("b1ndn").contains("Old blocks 6")
+  expect screen_after("b1nd").shows("Holly, coming down")
+  expect screen_after("b1ndn").shows("▸ spare ◂") and screen_after("b1ndn").shows("Old blocks 6")
 }
 
 test "u takes back one action at a time, and the same future follows" {
   expect screen_after("b4nnuuu") == screen_after("")
   expect screen_after("b4nnun") == screen_after("b4nn")
-  expect screen_after("ldu").contains("There's nothing to undo.")
+  expect screen_after("ldu").shows("There's nothing to undo.")
 }
 
 test "when the funding runs out, the closing map gives the count" {
-  expect screen_after("n".repeat(14)).contains("This is the last year.")
+  expect screen_after("n".repeat(14)).shows("This is the last year.")
   screen = screen_after(gorse_emptied + "d" + "n".repeat(13))
-  expect screen.contains("Estate 8: the closing map, in year 15")
-  expect screen.contains("☆☆☆ The funding ran out")
-    and screen.contains("1 of 6 old blocks are gone")
-  expect screen.contains("6 moves in 6 chains.")
+  expect screen.shows("Estate 8: the closing map, in year 15")
+  expect screen.shows("☆☆☆ The funding ran out") and screen.shows("1 of 6 old blocks are gone")
+  expect screen.shows("6 moves in 6 chains.")
 }
 
 test "the count on the closing map is the number of ties that it draws" {
-  lines = frame_after("f", state: planner.winning_app(8)).text().lines().map(line => "{line}")
+  lines = screens.of(planner.winning_app(8), "f").lines()
   map = lines[1..=picture.min_rows].join("")
   expect lines[16].contains(
     " {map.count("●") + map.count("♥")} of 38 pairs of old neighbors still live next door"
@@ -151,45 +142,41 @@ test "the count on the closing map is the number of ties that it draws" {
 }
 
 test "f finishes only once the old blocks are gone" {
-  expect screen_after("f").contains("The work isn't finished")
+  expect screen_after("f").shows("The work isn't finished")
 
   state = planner.winning_app(8)
-  expect frame_after("", state: state).text().contains("press f to finish")
-  expect frame_after("f", state: state)
-    .text()
-    .contains("the closing map, in year {state.game.year}")
+  expect screens.of(state).shows("press f to finish")
+  expect screens.of(state, "f").shows("the closing map, in year {state.game.year}")
 }
 
 test "from the closing map you can look back, undo, retry or go on" {
   ended = gorse_emptied + "d" + "n".repeat(13)
-  expect not screen_after(ended).contains("Gorse") and screen_after(ended + "\t").contains("Gorse")
-  expect screen_after(ended + "u").contains("Year 15 of 15")
+  expect not screen_after(ended).shows("Gorse") and screen_after(ended + "\t").shows("Gorse")
+  expect screen_after(ended + "u").shows("Year 15 of 15")
   expect screen_after(ended + "r") == screen_after("")
-  expect screen_after(ended + "e") == frame_after("", state: App.new(9)).text()
+  expect screen_after(ended + "e") == screens.of(App.new(9))
   expect screen_after(ended + "nbd\r") == screen_after(ended)
 }
 
 test "the machines move by themselves, and nothing else does" {
   (keys, is_moving) = each(("", false), ("b1", true), (gorse_emptied + "d", true))
-  var state = App.new(8), session = ui.Session.new((80, 24))
-  session.send_keys(keys)
-  before = session.render((edit provider) => with ui.View = edit provider { show(edit state) })
+  var state = App.new(8), session = screens.session_with(keys)
+  before = screens.render(edit session, edit state)
   session.advance(beat_time)
-  after = session.render((edit provider) => with ui.View = edit provider { show(edit state) })
-  expect (after.text() != before.text()) == is_moving
+  later = screens.render(edit session, edit state)
+  expect (later.lines() != before.lines()) == is_moving
 }
 
 test "the help fits the smallest screen, and so does the line of keys" {
   screen = screen_after("?")
-  expect screen.contains("Before the Wrecking Ball: estate 8")
-    and screen.contains("Press Enter to play")
-  expect screen_after("?\r") == screen_after("") and screen_after("").contains("? help  q quit")
+  expect screen.shows("Before the Wrecking Ball: estate 8") and screen.shows("Press Enter to play")
+  expect screen_after("?\r") == screen_after("") and screen_after("").shows("? help  q quit")
 }
 
 test "the line of keys gives c, and then the keys for choosing a chain" {
-  expect screen_after("").lines()[23]
+  expect screen_after("").line_of_keys()
     == "enter move  c chain  tab free  b build  d wreck  n year  u undo  ? help  q quit"
-  expect screen_after("lc").lines()[23] == "enter make the moves  tab next chain  escape cancel"
+  expect screen_after("lc").line_of_keys() == "enter make the moves  tab next chain  escape cancel"
 }
 
 // Reads the columns that the help's box covers as one line, so it doesn't matter where they wrap.
@@ -216,12 +203,12 @@ test "the help gives the rule for the settled, every mark and every key, with no
   ]
 
   for phrase in phrases { expect help_words().contains(phrase) }
-  expect not screen_after("?").contains("…")
+  expect not screen_after("?").shows("…")
 }
 
 // Returns whatever is on the screen outside the help's frame, without the spaces.
-fn around_help(frame: tui.Frame) -> Text {
-  rows = frame.text().lines().map(line => "{line}")
+fn around_help(screen: Screen) -> Text {
+  rows = screen.lines()
   top = rows.find_where(row => row.contains("╭ Before the")) else panic("the help isn't shown")
   left = rows[top].cut_text("╭ Before the").0.char_count()
   var outside = ""
@@ -238,42 +225,35 @@ fn around_help(frame: tui.Frame) -> Text {
 test "nothing shows around the help, at the start or later, and Enter brings the game back" {
   size = each((80, 24), (100, 30))
   first = App { ..App.new(8), mode: :reading_help }
-  expect around_help(frame_after("", size, first)) == ""
-  expect frame_after("\r", size, first).text() == frame_after("", size).text()
-  expect around_help(frame_after("n?", size)) == ""
-  expect frame_after("n?\r", size).text() == frame_after("n", size).text()
+  expect around_help(screens.of(first, "", size)) == ""
+  expect screens.of(first, "\r", size) == screens.of(App.new(8), "", size)
+  expect around_help(screens.of(App.new(8), "n?", size)) == ""
+  expect screens.of(App.new(8), "n?\r", size) == screens.of(App.new(8), "n", size)
 }
 
-fn quits(keys: Str) -> Bool { screens.quits(App.new(8), keys) }
-
 test "q asks first, if there's a game to lose" {
-  expect quits(each("q", "?q", "\t\rq", "lcq", "lsq", "b1qy", "b1lcqy", "b1lsqy"))
-  expect not quits(each("b1q", "b1qny", "b1lcq", "b1lsq"))
-  expect screen_after("b1ls").contains("The swap") and screen_after("b1lsqn") == screen_after("b1l")
+  expect quits(App.new(8), each("q", "?q", "\t\rq", "lcq", "lsq", "b1qy", "b1lcqy", "b1lsqy"))
+  expect not quits(App.new(8), each("b1q", "b1qny", "b1lcq", "b1lsq"))
+  expect screen_after("b1ls").shows("The swap") and screen_after("b1lsqn") == screen_after("b1l")
   expect screen_after("b1qn") == screen_after("b1")
 }
 
 test "q asks first in a window that has become too small, too" {
-  var state = App.new(8), session = ui.Session.new((80, 24))
-  session.send_keys("b1")
-  _ = session.render((edit provider) => with ui.View = edit provider { show(edit state) })
+  var state = App.new(8), session = screens.session_with("b1")
+  _ = screens.render(edit session, edit state)
   session.resize(each((79, 24), (80, 23), (30, 6)))
   session.send_keys("q")
-  asked = session.render((edit provider) => with ui.View = edit provider { show(edit state) })
-  expect not session.has_quit() and asked.text().contains("y quit  n keep playing")
+  asked = screens.render(edit session, edit state)
+  expect not session.has_quit() and asked.shows("y quit  n keep playing")
 
   answer = each("y", "n")
   session.send_keys(answer)
-  _ = session.render((edit provider) => with ui.View = edit provider { show(edit state) })
+  _ = screens.render(edit session, edit state)
   expect session.has_quit() == (answer == "y")
 }
 
 test "q quits a small window at once, before a game has begun or after it has ended" {
-  var state = App.new(8), session = ui.Session.new((79, 24))
-  _ = screens.press(edit state, each("", "n".repeat(15)))
-  session.send_keys("q")
-  _ = session.render((edit provider) => with ui.View = edit provider { show(edit state) })
-  expect session.has_quit()
+  expect quits(after(each("", "n".repeat(15))), "q", (79, 24))
 }
 
 test "the help explains every mark on a block that's standing" (seed: u32, year: Year) {
@@ -304,16 +284,16 @@ test "in any game and at any size, the help stands alone and closes on the game 
   set_time_limit(120s)
   state = app_in(seed, year)
   size: (Int, Int) = (columns, rows)
-  expect around_help(frame_after("?", size, state)) == ""
+  expect around_help(screens.of(state, "?", size)) == ""
   for key in ["\r", "\x1b", "?"] {
-    expect frame_after("?" + key, size, state).runs() == frame_after("", size, state).runs()
+    expect screens.of(state, "?" + key, size) == screens.of(state, "", size)
   }
 }
 
 test "the designs are set beside what those in each old block need now" (seed: u32, year: Year) {
   set_time_limit(120s)
   state = App { ..app_in(seed, year), mode: :choosing_design }
-  screen = frame_after("", state: state).text()
+  screen = screens.of(state).lines().join("\n")
   for number, plot in state.game.estate.plots {
     :standing(block) = plot else continue
     if not block.is_old { continue }
