@@ -2,7 +2,7 @@
 import random
 import ./app { App }
 import ./blocks
-import ./by_hand { address_of, after, holly_with, move, on, place, press_on }
+import ./estate_8 { address_of, after, holly_with, move, on, place, press_on }
 import ./game { is_same }
 import ./palette
 import ./planner { Year, app_in }
@@ -279,7 +279,7 @@ test "a chain keeps its row's promise, and does just what its card's moves do by
         (name, some(homes)) = proposal.cut_text(": ") else panic("{line} has no mover")
         (from, some(to)) = homes.cut_text(" → ") else panic("{line} has no new home")
         expect address_of(manual, name) == place(manual, from)
-        last_notice = by_hand.offer(edit manual, name, to)
+        last_notice = estate_8.offer(edit manual, name, to)
         expect address_of(manual, name) == place(manual, to)
       }
 

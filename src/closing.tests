@@ -1,9 +1,44 @@
-// Reads the closing map and the header of many different games, and sets them beside the tally
-// and the estate, which are proved.
+// The closing map, as the player sees it. The examples play estate 8. The other tests read the map
+// and the header of many different games, beside the tally and the estate, which are proved.
 import ./blocks { Address }
 import ./estate { Estate, Id }
+import ./estate_8 { gorse_emptied, screen_after }
 import ./planner { Year, app_in }
 import ./screens { Screen }
+
+test "when the funding runs out, the closing map gives the count" {
+  expect screen_after("n".repeat(14)).shows("This is the last year.")
+  screen = screen_after(gorse_emptied + "d" + "n".repeat(13))
+  expect screen.shows("Estate 8: the closing map, in year 15")
+  expect screen.shows("☆☆☆ The funding ran out") and screen.shows("1 of 6 old blocks are gone")
+  expect screen.shows("6 moves in 6 chains.")
+}
+
+test "the count on the closing map is the number of ties that it draws" {
+  lines = screens.of(planner.winning_app(8), "f").lines()
+  map = lines[1..=picture.min_rows].join("")
+  expect lines[16].contains(
+    " {map.count("●") + map.count("♥")} of 38 pairs of old neighbors still live next door"
+  )
+  expect lines[19].contains("6 of 6 old blocks are gone")
+}
+
+test "f finishes only once the old blocks are gone" {
+  expect screen_after("f").shows("The work isn't finished")
+
+  state = planner.winning_app(8)
+  expect screens.of(state).shows("press f to finish")
+  expect screens.of(state, "f").shows("the closing map, in year {state.game.year}")
+}
+
+test "from the closing map you can look back, undo, retry or go on" {
+  to_end = gorse_emptied + "d" + "n".repeat(13)
+  expect not screen_after(to_end).shows("Gorse") and screen_after(to_end + "\t").shows("Gorse")
+  expect screen_after(to_end + "u").shows("Year 15 of 15")
+  expect screen_after(to_end + "r") == screen_after("")
+  expect screen_after(to_end + "e") == screens.of(App.new(9))
+  expect screen_after(to_end + "nbd\r") == screen_after(to_end)
+}
 
 // The player stops working in `year`, and lets the funding run out.
 fn ended(seed: u32, year: Year) -> App {

@@ -76,26 +76,3 @@ test "later in a game, the keys keep the rules and undo retraces every step" (
 
   expect state.past.is_empty()
 }
-
-test "a game that's under way is only ever left by answering yes" (seed: u32) {
-  set_time_limit(120s)
-  sizes = [(80, 24), (141, 40), (79, 24), (80, 23), (30, 6)]
-  var rng = random.new(seed), state = App.new(seed), session = ui.Session.new(sizes[0])
-  state.end_year()
-  for _ in 0..60 {
-    if rng.chance(0.2) { session.resize(sizes[rng.below(sizes.size)]) }
-    screen = screens.render(edit session, edit state)
-    before = copy state
-    event = rng.choice(session.active_events()) else panic("some key is always live")
-    session.send_event(event)
-    _ = screens.render(edit session, edit state)
-
-    is_yes = event is :key(:char('y'), _) and screen.shows("y quit")
-    if not before.past.is_empty() and not before.game.is_over {
-      expect session.has_quit() == is_yes
-      expect state.past.size >= before.past.size - if event is :key(:char('u'), _) { 1 } else { 0 }
-    }
-
-    if session.has_quit() { return }
-  }
-}

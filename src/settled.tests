@@ -1,7 +1,7 @@
 // What a settled household will and won't do, as the player sees it. These tests play estate 8 from
 // year 2, when Holly has just opened.
 import ./app { App }
-import ./by_hand { address_of, holly_with, move, offer, place }
+import ./estate_8 { address_of, holly_with, move, offer, place }
 import ./samples { id_of }
 import ./screens { Screen }
 import ./words

@@ -2,7 +2,7 @@
 import random
 import ./app { App }
 import ./blocks
-import ./by_hand { address_of, after, holly_with, move, on, place, press_on }
+import ./estate_8 { address_of, after, holly_with, move, on, place, press_on }
 import ./estate { Estate, Household, Id }
 import ./game { is_same }
 import ./planner { Year, app_in }

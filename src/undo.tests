@@ -1,9 +1,15 @@
-// Starting another game from the closing map, and undoing that.
+// Going back with u, in one game and through earlier ones. The examples begin on estate 8.
 import random
 import ./app { App }
-import ./by_hand { after }
+import ./estate_8 { after, screen_after }
 import ./game { is_same }
 import ./screens { press, quits }
+
+test "u takes back one action at a time, and the same future follows" {
+  expect screen_after("b4nnuuu") == screen_after("")
+  expect screen_after("b4nnun") == screen_after("b4nn")
+  expect screen_after("ldu").shows("There's nothing to undo.")
+}
 
 test "undo after r or e brings back the closing map, and then the game before it" {
   (key, neighbors) = each(("e", "39/39"), ("r", "38/38"))

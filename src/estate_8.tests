@@ -1,9 +1,12 @@
-// Moves households by hand, by their names and those of their homes, for tests that play estate 8.
+// Plays estate 8 for other tests, which can then go by the names of its households and their homes.
 import ./app { App }
 import ./blocks { Address }
 import ./samples { id_of }
 import ./screens { Screen }
 import ./words
+
+// These keys build a lift house, and move all of Gorse into it.
+pub const gorse_emptied = "b3nnllk\r\rj\r\rl\r\rk\r\rk\r\rh\r\r"
 
 pub fn after(keys: Str) -> App {
   var state = App.new(8)
