@@ -2,7 +2,7 @@
 import random
 import ./app { App }
 import ./blocks
-import ./estate_8 { address_of, after, holly_with, move, on, place, press_on }
+import ./estate_8 { address_of, after, ash_emptied_by_hand, holly_with, move, on, place, press_on }
 import ./game { is_same }
 import ./palette
 import ./planner { Year, app_in }
@@ -188,23 +188,6 @@ test "no chain refills an old block that has just been emptied" {
   _ = press(edit state, "\r")
   state.cursor = place(state, "Ash 1")
   expect press(edit state, "d").shows("Ash, coming down")
-}
-
-// This leaves no home free but those in Ash.
-fn ash_emptied_by_hand() -> App {
-  var state = after("b2n")
-  for (name, home) in [
-    ("Ruiz", "Elder 1"),
-    ("Ford", "Holly 3"),
-    ("Park", "Holly 2"),
-    ("Toth", "Holly 1"),
-    ("Chen", "Holly 4"),
-    ("Webb", "Cedar 5"),
-  ] {
-    move(edit state, name, home)
-  }
-
-  state
 }
 
 test "there's no chain if only an empty old block has room, until somebody moves in by hand" {

@@ -23,6 +23,23 @@ pub fn holly_with(names: [Str]) -> App {
   state
 }
 
+// This leaves no home free but those in Ash.
+pub fn ash_emptied_by_hand() -> App {
+  var state = after("b2n")
+  for (name, home) in [
+    ("Ruiz", "Elder 1"),
+    ("Ford", "Holly 3"),
+    ("Park", "Holly 2"),
+    ("Toth", "Holly 1"),
+    ("Chen", "Holly 4"),
+    ("Webb", "Cedar 5"),
+  ] {
+    move(edit state, name, home)
+  }
+
+  state
+}
+
 pub fn place(state: App, home: Str) -> Address {
   street = state.game.estate
   blocks.all_addresses()

@@ -36,3 +36,13 @@ test "it says so if there's no terminal" {
   Terminal.attached = false
   expect main() == 1 and Log.lines.any(line => line.contains("can't use the terminal"))
 }
+
+test "it refuses an estate's number that's too large, or isn't a number" {
+  run_as_written()  // A damaged copy of the argument would get another answer.
+  (argument, message) = each(
+    ("4294967296", "wrecking-ball: ESTATE must be from 0 to 4294967295 (see --help)"),
+    ("abc", "wrecking-ball: ESTATE has to be an integer (see --help)"),
+  )
+  Env.arguments = [argument]
+  expect main() == 2 and Log.lines == [message] and Stdout.out.is_empty()
+}

@@ -1,10 +1,10 @@
 // Arranging a move with Enter, as the player sees it. The examples play estate 8.
 import ./app { App }
 import ./estate { Id }
-import ./estate_8 { screen_after }
+import ./estate_8 { address_of, on, screen_after }
 import ./palette
 import ./planner { Year, app_in }
-import ./screens
+import ./screens { press }
 
 test "a free home lists its takers, and a move leaves the cursor on the home that it frees" {
   offered = screen_after("\t\t\r")
@@ -37,6 +37,15 @@ test "a refusal gives its reason and moves nobody" {
   expect screen_after("\t\rh\r").shows("Ward can't climb the stairs.")
   expect screen_after("lk\r").shows("No free home suits Tran (6 people: 3 bedrooms).")
   expect screen_after("\r").shows("Nobody can live here now.")
+}
+
+test "Enter on a second household asks for a free home, and the choosing goes on" {
+  var state = on(App.new(8), "Chen")
+  screen = press(edit state, "\r" + "\x1b[D".repeat(4) + "\r")
+  expect state.cursor == address_of(state, "Park")
+  expect screen.notice() == "A move needs a household and a free home."
+  expect screen.title(:side) == "Homes for Chen (2)"
+  expect press(edit state, "\t\r").notice() == "Chen moved to Cedar 5, which frees Ash 6."
 }
 
 test "Escape puts the cursor back, and the next key clears a notice" {

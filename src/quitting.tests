@@ -2,14 +2,25 @@
 import random
 import extra/term_ui as ui
 import ./app { App }
-import ./estate_8 { after, screen_after }
-import ./screens { quits }
+import ./estate_8 { after, on, screen_after }
+import ./screens { press, quits }
 
 test "q asks first, if there's a game to lose" {
   expect quits(App.new(8), each("q", "?q", "\t\rq", "lcq", "lsq", "b1qy", "b1lcqy", "b1lsqy"))
   expect not quits(App.new(8), each("b1q", "b1qny", "b1lcq", "b1lsq"))
   expect screen_after("b1ls").shows("The swap") and screen_after("b1lsqn") == screen_after("b1l")
   expect screen_after("b1qn") == screen_after("b1")
+}
+
+test "q drops a move, a chain or a swap that was being chosen" {
+  start = on(after("b1"), "Chen")
+  var state = copy start
+  asked = press(edit state, each("\r", "c", "s") + "\tq")
+  expect asked.shows("Leave the estate?") and asked.shows("This game won't be saved.")
+
+  back = press(edit state, "\x1b")
+  expect back.title(:main) == "Chen, at Ash 6" and back == screens.of(start)
+  expect state.mode is :browsing and state.game.estate == start.game.estate
 }
 
 test "q asks first in a window that has become too small, too" {

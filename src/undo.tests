@@ -24,6 +24,23 @@ test "undo after r or e brings back the closing map, and then the game before it
   expect press(edit state, "u").shows("Year 15 of 15")
 }
 
+test "the closing map doesn't stay flipped to the first year after an undo" {
+  var state = after("n".repeat(15))
+  expect press(edit state, "\t").shows("Estate 8: as it was in year 1")
+  expect press(edit state, "un").shows("Estate 8: the closing map, in year 15")
+  expect press(edit state, "\teu").shows("Estate 8: the closing map, in year 15")
+}
+
+test "nor does the next game's closing map open on the first year" {
+  expect screen_after("n".repeat(15) + "\te" + "n".repeat(15)).shows("Estate 9: the closing map")
+}
+
+test "estate 0 comes after the last one, and undo goes back to that" {
+  var state = App.new(4294967295)
+  expect press(edit state, "n".repeat(15) + "e?").shows("Before the Wrecking Ball: estate 0 ")
+  expect press(edit state, "\ru").shows("Estate 4294967295: the closing map, in year 15")
+}
+
 test "undo goes back through several games" {
   var state = after("n".repeat(15) + "e" + "n".repeat(15) + "r")
   expect quits(state, each("q", "nuq")) and not quits(state, "nq")

@@ -1,5 +1,5 @@
 // The street, the cursor and the lines around them, on estate 8.
-import ./estate_8 { gorse_emptied, screen_after }
+import ./estate_8 { gorse_emptied, press_on, screen_after }
 import ./screens
 
 test "the street fits the smallest screen, with the cursor on the spare ground" {
@@ -37,4 +37,20 @@ test "the line of keys gives c, and then the keys for choosing a chain" {
   expect screen_after("").line_of_keys()
     == "enter move  c chain  tab free  b build  d wreck  n year  u undo  ? help  q quit"
   expect screen_after("lc").line_of_keys() == "enter make the moves  tab next chain  escape cancel"
+}
+
+test "the line below the cards says what to do next" {
+  expect screen_after("").notice() == "There's spare ground. Press b to build on it."
+  expect screen_after("b1").notice() == "Work is under way. Press n for next year."
+  expect screen_after("b1n").notice()
+    == "Empty an old block. Press Enter on a household, or on a free home."
+}
+
+test "the line below the cards says how to choose a move, a chain or a swap" {
+  (key, advice) = each(
+    ("\r", "Pick with Tab or arrows. ♥ is how near friends are, ● counts old neighbors."),
+    ("c", "Each row gives the counts after that chain. ● is old neighbors next door."),
+    ("s", "Pick who swaps with Chen, with Tab or arrows."),
+  )
+  expect press_on(App.new(8), "Chen", key).notice() == advice
 }

@@ -1,8 +1,8 @@
 // Choosing a design, building and demolishing, as the player sees it. The examples play estate 8.
 import ./app { App }
-import ./estate_8 { gorse_emptied, screen_after }
+import ./estate_8 { ash_emptied_by_hand, gorse_emptied, screen_after }
 import ./planner { Year, app_in }
-import ./screens
+import ./screens { press }
 
 test "b offers the designs from anywhere, beside what each old block needs" {
   screen = screen_after("hhhb")
@@ -74,4 +74,16 @@ test "a block isn't called empty while its last household is there" {
 test "an empty new block can be demolished too" {
   expect screen_after("b1nd").shows("Holly, coming down")
   expect screen_after("b1ndn").shows("▸ spare ◂") and screen_after("b1ndn").shows("Old blocks 6")
+}
+
+test "the screen follows an emptied block until its ground is spare" {
+  var state = ash_emptied_by_hand()
+  expect press(edit state, "\x1b[A").notice()
+    == "Ash is empty. Go to it, and press d for the wrecking ball."
+  expect press(edit state, "d").card(:main) == ["The ground will be clear next year."]
+  expect press(edit state, "\t").notice() == "No home is free."
+
+  cleared = press(edit state, "n")
+  expect cleared.card(:side).last() == "Ash is gone"
+  expect cleared.card(:main) == ["There's room here for one new block."]
 }
