@@ -1,4 +1,5 @@
-// The boxes that open over the street.
+// The dialogs, each with its own keys. The help has the screen to itself, and the others open over
+// whatever is there.
 import extra/term_ui as ui
 import extra/tui
 import ./app { App }

@@ -11,11 +11,9 @@ test "the help fits the smallest screen, and so does the line of keys" {
   expect screen_after("?\r") == screen_after("") and screen_after("").shows("? help  q quit")
 }
 
-// Reads the columns that the help's box covers as one line, so it doesn't matter where they wrap.
+// Reads the screen as one line, without the box's sides, so it doesn't matter where the help wraps.
 fn help_words() -> Text {
-  screen = screens.of(App { ..App.new(8), mode: :reading_help })
-  rows = List.filled_by(screen.rows.size, row => screen.at(4, row, 72))
-  rows.join(" ").words().list().join(" ")
+  screen_after("?").lines().join(" ").replace("│", " ").words().list().join(" ")
 }
 
 test "the help gives the rule for the settled, every mark and every key, with nothing cut off" {
@@ -31,7 +29,7 @@ test "the help gives the rule for the settled, every mark and every key, with no
     "enter arrange a move n next year q quit",
     "c find a chain of moves for a household",
     "s swap a household's home with another's",
-    "Press Enter to play, and ? to see this again. ───",
+    "Press Enter to play, and ? to see this again. ╰───",
   ]
 
   for phrase in phrases { expect help_words().contains(phrase) }

@@ -1,4 +1,5 @@
-// Plays estate 8 on the built program, PROGRAM, on a terminal of its own.
+// Plays three games of estate 8 on the built program, PROGRAM, each on a terminal of its own. One
+// earns three stars, one times the slowest search for chains, and one makes a swap.
 import exec
 import net
 import settings
@@ -77,14 +78,18 @@ fn play<E>(years: [Str], finish: fn(net.Conn, edit tui.Pane) fails E) {
   if not exec.wait_for_end(child) is :exited(0) { panic("it didn't end cleanly") }
 }
 
-fn main() {
+// The best verdict can be reached by the keys alone.
+fn earn_three_stars() {
   play(three_stars, (terminal, edit screen) => {
     wait_for(terminal, edit screen, "★★★ New walls, and the same old knock at the door.")
     wait_for(terminal, edit screen, "30 of 38 pairs of old neighbors still live next door")
     wait_for(terminal, edit screen, "34 of 34 households have a home that suits them")
     terminal.add("q".bytes)
   })
+}
 
+// The search grows with the number of free homes, and has to stay under a second.
+fn time_chains() {
   play(twenty_free, (terminal, edit screen) => {
     wait_for(terminal, edit screen, "Gill, at ")
     if screen.frame(0).text().count("┃free") != 20 { panic("twenty homes aren't free") }
@@ -96,7 +101,10 @@ fn main() {
     if taken >= 1s { panic("c took {taken}") }
     terminal.add("qy".bytes)
   })
+}
 
+// Neither of the other games presses s.
+fn swap_homes() {
   play([], (terminal, edit screen) => {
     terminal.add("hhhhkks".bytes)
     wait_for(terminal, edit screen, "Ford: Ash 4 → Elder 5")
@@ -104,4 +112,10 @@ fn main() {
     wait_for(terminal, edit screen, "Vega and Ford swapped homes.")
     terminal.add("qy".bytes)
   })
+}
+
+fn main() {
+  earn_three_stars()
+  time_chains()
+  swap_homes()
 }
