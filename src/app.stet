@@ -14,7 +14,7 @@ pub type Mode =
   // One end of a move has been chosen, a household or a free home, and the cursor picks the other.
   | pairing(anchor: Address)
   // The chains are for the household under the cursor, and `row` is the one that's selected.
-  | choosing_chain(chains: List<Offer>, row: Size)
+  | choosing_chain(offered: List<Offer>, row: Size)
   // One household has been chosen for a swap, and the cursor picks the other.
   | swapping(first: Id)
   | choosing_design
@@ -100,14 +100,14 @@ pub fn App.candidates(self) -> List<Address> {
   }
 
   // Whoever has just left a home could go back to it, but that's seldom what the player wants.
-  leaver = @game.chain_to(anchor)?.movers.last()
+  leaver = @game.made_chain_to(anchor)?.movers.last()
   street.takers(anchor).sorted_by(id => id == leaver).map(id => street.households[id].address)
 }
 
 // `step` is 1 for the next chain or candidate, and -1 for the one before.
 pub fn App.cycle(edit self, step: Int) {
-  if edit @mode is :choosing_chain(chains, row) {
-    row = (row + step).floor_mod(chains.size)
+  if edit @mode is :choosing_chain(offered, row) {
+    row = (row + step).floor_mod(offered.size)
     return
   }
 
@@ -148,20 +148,20 @@ pub fn App.confirm_move(edit self) {
   @make_moves([Move { mover, to }])
 }
 
-pub fn App.find_chains(edit self) {
+pub fn App.begin_chain(edit self) {
   id = @selected() else return @refuse("Choose a household, and press c for a chain.")
-  chains = @game.estate.chains_for(id)
-  if chains.is_empty() { return @refuse(words.no_chain(@game.estate, id)) }
-  @mode = :choosing_chain(chains, 0)
+  offered = @game.estate.offers_for(id)
+  if offered.is_empty() { return @refuse(words.no_chain(@game.estate, id)) }
+  @mode = :choosing_chain(offered, 0)
 }
 
 pub fn App.confirm_chain(edit self) {
   claim is_undoable(old self, self)
-  claim if old @mode is :choosing_chain(chains, row) and chains.get(row) is some(offer) {
+  claim if old @mode is :choosing_chain(offered, row) and offered.get(row) is some(offer) {
     makes_all_or_none(old self, self, offer.moves)
   }
 
-  if @mode is :choosing_chain(chains, row) { @make_moves(chains[row].moves) }
+  if @mode is :choosing_chain(offered, row) { @make_moves(offered[row].moves) }
 }
 
 // Makes all of the moves as one action, or none of them. The cursor goes to the home that the last

@@ -69,8 +69,8 @@ fn empty_home(state: App, home: Home) {
     ui.label(
       "{street.takers(state.cursor).size.with_noun("household", "households")} would take it."
     )
-    if state.game.chain_to(state.cursor) is some(chain) {
-      ui.text(words.chain(street, chain.movers), style: palette.machine)
+    if state.game.made_chain_to(state.cursor) is some(chain) {
+      ui.text(words.made_chain(street, chain.movers), style: palette.machine)
     }
   })
 }
@@ -156,26 +156,26 @@ fn candidate(street: Estate, id: Id, to: Address, shown: Address, is_selected: B
 
 // The main card has the selected chain's moves, and the side card has a row for each chain. Those
 // fit on one page, since each has its own count of ill-housed, which only its movers can change.
-pub fn chains(state: App, offered: [Offer], selected: Size) {
+pub fn offered_chains(state: App, offered: [Offer], selected: Size) {
   street = state.game.estate
   main_card("The moves, in order", () => {
     moves = offered[selected].moves
-    for move in moves { ui.label(words.chain_move(street, move.mover, move.to)) }
+    for move in moves { ui.label(words.offered_move(street, move.mover, move.to)) }
 
     // There's room for three names, and no more families than that change in a year.
     unsuited = offers.unsuited_next_year(street, moves)
     if not unsuited.is_empty() {
-      ui.label(words.chain_warning(street, unsuited), style: palette.trouble)
+      ui.label(words.offer_warning(street, unsuited), style: palette.trouble)
     }
   })
 
   chosen = state.selected() else panic("the cursor stays on the household")
   side_card("Chains for {words.name(street, chosen)} ({offered.size})", () => {
-    for row, offer in offered { chain_row(offer, is_selected: row == selected) }
+    for row, offer in offered { offer_row(offer, is_selected: row == selected) }
   })
 }
 
-fn chain_row(offer: Offer, is_selected: Bool) {
+fn offer_row(offer: Offer, is_selected: Bool) {
   outcome = offer.outcome
   ui.styled_text(
     [

@@ -37,7 +37,7 @@ fn friends_seen_from(street: Estate, resident: Household, place: Address) -> Tex
 
 fn answer_to(street: Estate, id: Id, to: Address) -> Text {
   family = street.households[id].family
-  home = street.home(to) else panic("only homes are offered")
+  home = street.home(to) else panic("only homes are proposed")
   if family.people > 2 * home.bedrooms {
     return "{family.name} needs {(family.people + 1) / 2} bedrooms."
   }
@@ -77,7 +77,7 @@ test "a household's card tells of the home that it has now" (seed: u32, year: Ye
   }
 }
 
-test "a move's card tells of the home on offer, and Enter does just what it says" (
+test "a move's card tells of the home that's proposed, and Enter does just what it says" (
   seed: u32,
   year: Year,
 ) {
@@ -113,7 +113,7 @@ fn notice_for(street: Estate, id: Id) -> Text {
     .filter(home => family.shortfall(home) is none)
   if fitting.is_empty() {
     lack = "No free home suits {family.name} ({words.needs(family)})."
-    return if street.chains_for(id).is_empty() { lack } else { "{lack} Press c for a chain." }
+    return if street.offers_for(id).is_empty() { lack } else { "{lack} Press c for a chain." }
   }
 
   if fitting.all(home => home.is_old) {
@@ -150,7 +150,7 @@ test "a chain's card accounts for every move, and ends with the latest" (
     state.cursor = from
   }
 
-  chain = state.game.chain_to(state.cursor) else return
+  chain = state.game.made_chain_to(state.cursor) else return
   names = chain.movers.map(id => state.game.estate.households[id].family.name)
   card = screens.of(state).card_text(:main)
   (_, some(links)) = card.cut_text("Chain of {names.size}: ") else panic("no chain in {card}")
@@ -161,7 +161,8 @@ test "a chain's card accounts for every move, and ends with the latest" (
   expect links.count("←") == names.size - unnamed + min(unnamed, 1)
 }
 
-// Reads every page of the list of matches. Each line is for a household and the home on offer.
+// Reads every page of the list of matches. Each line is for a household and a home that it would
+// take.
 fn expect_list(state: App, anchor: Address, moves: [(Id, Address)]) {
   street = state.game.estate
   is_of_homes = street.occupant(anchor) is not none
@@ -215,7 +216,7 @@ test "a home's list has those nearest their friends first, and whoever left it l
       .card_text(:main)
       .contains("{takers.size.with_noun("household", "households")} would take it.")
 
-    last = takers.filter(id => id == state.game.chain_to(to)?.movers.last())
+    last = takers.filter(id => id == state.game.made_chain_to(to)?.movers.last())
     expect_list(state, to, (takers.filter(id => not last.has(id)) + last).map(id => (id, to)))
   }
 }

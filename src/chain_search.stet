@@ -3,7 +3,7 @@
 part of estate
 
 // Lists the chains that are worth offering, beginning with the one that keeps most old neighbors.
-pub fn Estate.chains_for(self, chosen: Id) -> List<Offer> {
+pub fn Estate.offers_for(self, chosen: Id) -> List<Offer> {
   require Int(chosen) < @households.size
 
   claim every offer in result { rules.is_true_offer(self, chosen, offer) }

@@ -262,7 +262,7 @@ test "a chain keeps its row's promise, and does just what its card's moves do by
         (name, some(homes)) = proposal.cut_text(": ") else panic("{line} has no mover")
         (from, some(to)) = homes.cut_text(" → ") else panic("{line} has no new home")
         expect address_of(manual, name) == place(manual, from)
-        last_notice = estate_8.offer(edit manual, name, to)
+        last_notice = estate_8.try_move(edit manual, name, to)
         expect address_of(manual, name) == place(manual, to)
       }
 
@@ -291,7 +291,7 @@ test "a chain marks each forecast, and warns of just the movers who are ill-hous
   changing = street.ids().filter(id => street.households[id].family.outlook is not none)
   for chosen in changing + rng.sample(street.ids(), 1) {
     var listed = on(played, words.name(street, chosen))
-    listed.find_chains()
+    listed.begin_chain()
     :choosing_chain(offered, _) = listed.mode else continue
     for row, offer in offered {
       var state = copy listed

@@ -67,7 +67,7 @@ fn report(ended: Game) {
         palette.machine,
       )
 
-      lengths = ended.chains.map(chain => chain.movers.size)
+      lengths = ended.made_chains.map(chain => chain.movers.size)
       if lengths.max() is some(longest) {
         ui.label(
           "{lengths.sum().with_noun("move", "moves")} in {lengths.size.with_noun("chain", "chains")}. The longest had {longest}."

@@ -116,7 +116,7 @@ test "the closing map and its report are true" (seed: u32, year: Year) {
       == palette.origin(household.first_address.plot)
   }
 
-  lengths = state.game.chains.map(chain => chain.movers.size)
+  lengths = state.game.made_chains.map(chain => chain.movers.size)
   if lengths.max() is some(longest) {
     expect screens.numbers(screen.row(20)) == [lengths.sum(), lengths.size, longest]
   }

@@ -58,7 +58,7 @@ pub fn on(state: App, name: Str) -> App {
 pub fn press_on(start: App, name: Str, keys: Str) -> Screen { screens.of(on(start, name), keys) }
 
 // Presses Enter to confirm a move, and returns the notice.
-pub fn offer(edit state: App, name: Str, home: Str) -> Text {
+pub fn try_move(edit state: App, name: Str, home: Str) -> Text {
   state.mode = :pairing(address_of(state, name))
   state.cursor = place(state, home)
   screen = screens.press(edit state, "\r")
@@ -67,6 +67,6 @@ pub fn offer(edit state: App, name: Str, home: Str) -> Text {
 }
 
 pub fn move(edit state: App, name: Str, home: Str) {
-  expect offer(edit state, name, home).starts_with("{name} moved to {home}")
+  expect try_move(edit state, name, home).starts_with("{name} moved to {home}")
   expect address_of(state, name) == place(state, home)
 }

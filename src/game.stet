@@ -1,4 +1,4 @@
-// One game: the estate, the calendar, the news and the chains of moves.
+// One game: the estate, the calendar, the news and the chains that have been made.
 import random { Rng }
 import ./blocks { Address, PlotNumber }
 import ./designs { Design }
@@ -15,16 +15,16 @@ const new_block_names = ["Holly", "Iris", "Juniper", "Larch", "Maple", "Oak", "R
 
 pub type News = opened(name: Text) | cleared(name: Text) | changed(Id, Change)
 
-// Each mover took the home that the one before had left. `vacancy` is the home that the last one
-// freed, until its block is demolished.
-pub data Chain { movers: List<Id>, vacancy: Address? }
+// Moves that have been made, by hand or with c. Each mover took the home that the one before had
+// left. `vacancy` is the home that the last one freed, until its block is demolished.
+pub data MadeChain { movers: List<Id>, vacancy: Address? }
 
 pub type Game {
   pub readonly estate: Estate,
   pub readonly year: Int = 1,
   pub readonly is_over: Bool = false,
   pub readonly news: List<News> = [],  // This is what happened at the turn of this year.
-  pub readonly chains: List<Chain> = [],
+  pub readonly made_chains: List<MadeChain> = [],
   rng: Rng,
 }
   claim 1 <= @year <= last_year
@@ -51,11 +51,11 @@ pub fn Game.move(edit self, id: Id, to: Address) {
 
   from = @estate.households[id].address
   @estate.move(id, to)
-  if edit @chains.first_where(chain => chain.vacancy == to) is some(chain) {
+  if edit @made_chains.first_where(chain => chain.vacancy == to) is some(chain) {
     chain.movers.push(id)
     chain.vacancy = from
   } else {
-    @chains.push(Chain { movers: [id], vacancy: from })
+    @made_chains.push(MadeChain { movers: [id], vacancy: from })
   }
 }
 
@@ -78,8 +78,8 @@ pub spec fn changes_only_estate(before: Game, after: Game) -> Bool {
 }
 
 // Returns the chain of moves that left this home empty.
-pub fn Game.chain_to(self, address: Address) -> Chain? {
-  @chains.first_where(chain => chain.vacancy == address)
+pub fn Game.made_chain_to(self, address: Address) -> MadeChain? {
+  @made_chains.first_where(chain => chain.vacancy == address)
 }
 
 pub fn Game.build(edit self, plot: PlotNumber, design: Design) {
@@ -112,14 +112,14 @@ pub fn Game.demolish(edit self, plot: PlotNumber) {
   claim if succeeds { takes_no_time(old self, self) } else { identical(self, old self) }
 
   @estate.demolish(plot)
-  for edit chain in @chains {
+  for edit chain in @made_chains {
     if chain.vacancy?.plot == plot { chain.vacancy = none }
   }
 }
 
 // The calendar, the news and the draws that are still to come are all as they were.
 pub spec fn takes_no_time(before: Game, after: Game) -> Bool {
-  identical(after, Game { ..before, estate: after.estate, chains: after.chains })
+  identical(after, Game { ..before, estate: after.estate, made_chains: after.made_chains })
 }
 
 // Goes on to the next year, or ends the game if this was the last. Nothing is forecast in the last

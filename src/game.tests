@@ -6,7 +6,7 @@ pub fn is_same(a: Game, b: Game) -> Bool {
   a.estate == b.estate
     and (a.year, a.is_over) == (b.year, b.is_over)
     and a.news == b.news
-    and a.chains == b.chains
+    and a.made_chains == b.made_chains
 }
 
 fn small_game() -> Game { Game { estate: small_estate(), rng: random.new(1) } }
@@ -18,24 +18,24 @@ test "a move into a freed home carries its chain on" {
   game.move(chen, at(2, 1, :left))
   game.move(diaz, at(2, 0, :right))
   game.move(khan, at(0, 0, :right))
-  expect game.chains.map(chain => chain.movers) == [[chen, khan], [diaz]]
-  expect game.chain_to(at(0, 1, :left))?.movers == [chen, khan]
-  expect game.chain_to(at(0, 0, :right)) is none
+  expect game.made_chains.map(chain => chain.movers) == [[chen, khan], [diaz]]
+  expect game.made_chain_to(at(0, 1, :left))?.movers == [chen, khan]
+  expect game.made_chain_to(at(0, 0, :right)) is none
 }
 
 test "a refused move starts no chain" {
   var game = small_game()
   expect game.move(id_of(game.estate, "Diaz"), at(2, 1, :left)) fails :unfit(:stairs)
-  expect game.chains.is_empty()
+  expect game.made_chains.is_empty()
 }
 
 test "a swap takes no time, and neither starts a chain nor carries one on" {
   var game = small_game()
   game.move(id_of(game.estate, "Diaz"), at(2, 0, :right))
-  chains = copy game.chains
+  chains = copy game.made_chains
   game.swap(id_of(game.estate, "Diaz"), id_of(game.estate, "Ruiz"))
   expect game.estate.occupant(at(2, 0, :left)) == id_of(game.estate, "Diaz")
-  expect game.chains == chains and game.year == 1
+  expect game.made_chains == chains and game.year == 1
 }
 
 test "demolition ends the chains in a block, and the news tells of the works" {
@@ -48,7 +48,7 @@ test "demolition ends the chains in a block, and the news tells of the works" {
   game.move(id_of(game.estate, "Chen"), at(2, 1, :left))
   game.move(id_of(game.estate, "Khan"), at(1, 1, :right))
   game.demolish(0)
-  expect game.chains.all(chain => chain.vacancy is none)
+  expect game.made_chains.all(chain => chain.vacancy is none)
   expect not game.finish()
 
   game.end_year()
@@ -125,7 +125,7 @@ test "nothing that the player does alters how the families change" (seed: u32) {
       == idle.estate.households.map(household => household.family)
   }
 
-  expect not busy.chains.is_empty()
+  expect not busy.made_chains.is_empty()
 }
 
 test "a demolition that begins in the last year counts" {

@@ -7,8 +7,8 @@ import ./planner { Year, app_in }
 import ./screens { press }
 
 test "a free home lists its takers, and a move leaves the cursor on the home that it frees" {
-  offered = screen_after("\t\t\r")
-  expect offered.shows("Boyd: Elder 4 → Elder 1") and offered.shows("Takers for Elder 1 (30)")
+  listed = screen_after("\t\t\r")
+  expect listed.shows("Boyd: Elder 4 → Elder 1") and listed.shows("Takers for Elder 1 (30)")
 
   moved = screen_after("\t\t\r\r")
   expect moved.shows("Boyd moved to Elder 1, which frees Elder 4.")

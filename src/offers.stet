@@ -14,6 +14,7 @@ pub data Outcome { neighbors: Size, ill_housed: Size }
 // This decides between chains with the same outcome. The lower is preferred.
 pub type Rank = (Int, Int, Int, Int)
 
+// A chain that the player could make. Once it has been made, the game records it as a MadeChain.
 pub data Offer { moves: List<Move>, outcome: Outcome, rank: Rank }
 
 // Weighs a chain by the estate that its moves have left.

@@ -11,7 +11,7 @@ test "a household that fits no free home outside its old block is offered one th
   expect street.choices(diaz) == [at(0, 0, :right)]
 
   // Ruiz would take either home upstairs, but only this one is next door to Diaz afterward.
-  expect street.chains_for(diaz).map(offer => offer.moves)
+  expect street.offers_for(diaz).map(offer => offer.moves)
     == [[Move { mover: ruiz, to: at(2, 1, :left) }, Move { mover: diaz, to: at(2, 0, :left) }]]
 }
 
@@ -21,7 +21,7 @@ test "an estate with no free home has no chains" {
   plots[0] = :standing(blocks.Block { name: "Holly", floors: [(3, 3)] })
   full =
     Estate.new(plots, small.households[..2].map(was => estate.Household { ..was, friends: [] }))
-  expect full.chains_for(id_of(full, each("Diaz", "Chen"))).is_empty()
+  expect full.offers_for(id_of(full, each("Diaz", "Chen"))).is_empty()
 }
 
 // A chain's two counts, and then the four things that break a tie. More is better in all of them.
@@ -85,7 +85,7 @@ fn expect_best_offered(street: Estate, chosen: Id) {
   results = Set.of(chains.map(chain => chain.1.counts)).keys()
   unbeaten = results.filter(counts => not results.any(other => beats(other, counts)))
 
-  offered = street.chains_for(chosen)
+  offered = street.offers_for(chosen)
   promised: List<(Int, Int)> =
     offered.map(offer => (offer.outcome.neighbors, -offer.outcome.ill_housed))
   expect promised == unbeaten.sorted().reversed()

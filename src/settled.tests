@@ -1,7 +1,7 @@
 // What a settled household will and won't do, as the player sees it. These tests play estate 8 from
 // year 2, when Holly has just opened.
 import ./app { App }
-import ./estate_8 { address_of, holly_with, move, offer, place }
+import ./estate_8 { address_of, holly_with, move, place, try_move }
 import ./samples { id_of }
 import ./screens { Screen }
 import ./words
@@ -14,17 +14,18 @@ fn kerr_settled() -> App {
 
 fn expect_refusal(before: App, name: Str, home: Str, reason: Str) {
   var state = copy before
-  expect offer(edit state, name, home) == reason
-  expect state.game.estate == before.game.estate and state.game.chains == before.game.chains
+  expect try_move(edit state, name, home) == reason
+  expect state.game.estate == before.game.estate
+    and state.game.made_chains == before.game.made_chains
   expect state.past.size == before.past.size
 }
 
-// Offers every free home, and lists the ones that the household moves to.
+// Tries every free home, and lists the ones that the household moves to.
 fn accepted_by(before: App, name: Str) -> List<Text> {
   street = before.game.estate
   street.empty_homes().map(to => words.address(street, to)).filter(home => {
     var state = copy before
-    _ = offer(edit state, name, home)
+    _ = try_move(edit state, name, home)
     address_of(state, name) == place(state, home)
   })
 }
@@ -40,8 +41,8 @@ fn enter_on(state: App, home: Str) -> Screen {
 
 test "a settled household can't be led away from its friends by way of an old block" {
   var state = kerr_settled()
-  _ = offer(edit state, "Kerr", "Gorse 1")
-  _ = offer(edit state, "Kerr", "Elder 1")
+  _ = try_move(edit state, "Kerr", "Gorse 1")
+  _ = try_move(edit state, "Kerr", "Elder 1")
   expect words.address(state.game.estate, address_of(state, "Kerr")) == "Holly 2"
 }
 

@@ -223,7 +223,7 @@ test "Enter does what the card and the model say, and Tab offers just those that
 
     notice = press(edit state, "\r").notice()
     expect notice == (reason else "{name} and {other.family.name} swapped homes.")
-    expect state.cursor == other.address and state.game.chains == start.game.chains
+    expect state.cursor == other.address and state.game.made_chains == start.game.made_chains
     if reason is none {
       partners.push(other)
       expect state.game.estate.households == swapped

@@ -70,7 +70,10 @@ fn draw_game(state: App, street_rows: Size) {
   header(state)
   street_view(state, street_rows)
   ui.row(height: :fixed(cards.lines + 2), () => {
-    if state.mode is :choosing_chain(chains, row) { return cards.chains(state, chains, row) }
+    if state.mode is :choosing_chain(offered, row) {
+      return cards.offered_chains(state, offered, row)
+    }
+
     cards.selection(state)
     if state.mode is :pairing(anchor) {
       cards.candidates(state, anchor)
@@ -143,8 +146,8 @@ fn header(state: App) {
 // outside a chain.
 fn emphasis(state: App, candidates: [Address], address: Address) -> Emphasis {
   if address == state.cursor { return :cursor }
-  if state.mode is :choosing_chain(chains, row) {
-    return if chains[row].moves.any(move => move.to == address) { :chosen } else { :faded }
+  if state.mode is :choosing_chain(offered, row) {
+    return if offered[row].moves.any(move => move.to == address) { :chosen } else { :faded }
   }
 
   street = state.game.estate
@@ -176,7 +179,7 @@ fn cursor_keys(edit state: App) {
 
 fn browsing_keys(edit state: App) {
   if ui.is_pressed(:enter, help: "move") { state.begin_move() }
-  if ui.is_pressed(:char('c'), help: "chain") { state.find_chains() }
+  if ui.is_pressed(:char('c'), help: "chain") { state.begin_chain() }
   if ui.is_pressed(:char('s')) { state.begin_swap() }
   cycle_keys(edit state, help: "free")
   if ui.is_pressed(:char('b'), help: "build") { state.begin_building() }

@@ -45,13 +45,13 @@ pub fn proposal(street: Estate, id: Id, to: Address) -> Text {
   "{name(street, id)}: {address(street, street.households[id].address)} → {address(street, to)}"
 }
 
-pub fn chain_move(street: Estate, id: Id, to: Address) -> Text {
+pub fn offered_move(street: Estate, id: Id, to: Address) -> Text {
   line = proposal(street, id, to)
   change = street.households[id].family.outlook else return line
   "{line} (soon {change.mark})"
 }
 
-pub fn chain_warning(street: Estate, unsuited: [Id]) -> Text {
+pub fn offer_warning(street: Estate, unsuited: [Id]) -> Text {
   "Won't suit next year: {unsuited.map(id => name(street, id)).join(", ")}"
 }
 
@@ -72,7 +72,7 @@ pub fn swapped(street: Estate, first: Id, second: Id) -> Text {
 // A free home's card has room for this many names.
 const named_movers = 10
 
-pub fn chain(street: Estate, movers: [Id]) -> Text {
+pub fn made_chain(street: Estate, movers: [Id]) -> Text {
   unnamed = movers.size - named_movers
   earlier = if unnamed > 0 { "{unnamed.with_noun("move", "moves")} ← " } else { "" }
   names = movers.last_items(named_movers).map(id => name(street, id))
@@ -97,7 +97,7 @@ pub fn no_match(street: Estate, place: Address) -> Text {
   family = street.households[id].family
   match street.impasse(id) {
     :none_fit => {
-      hint = if street.chains_for(id).is_empty() { "" } else { " Press c for a chain." }
+      hint = if street.offers_for(id).is_empty() { "" } else { " Press c for a chain." }
       "No free home suits {family.name} ({needs(family)}).{hint}"
     }
     :only_old_fit => "{family.name} is settled, and won't go back to an old block."

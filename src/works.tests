@@ -13,11 +13,11 @@ test "b offers the designs from anywhere, beside what each old block needs" {
 }
 
 test "the designs are shown as they are, and each key builds its own" {
-  offer = screen_after("b")
-  expect offer.shows("┃▯  ┃▯▯ ┃        ┃▯▯▯┃▯▯▯┃        ┃▯▯▯↕▯▯ ┃        ┃▯▯▯↕▯▯ ┃")
-  expect offer.shows("6 homes          4 homes          6 homes          8 homes")
-  expect offer.shows("stairs           stairs           lift             lift")
-  expect offer.shows("1 year           1 year           2 years          2 years")
+  dialog = screen_after("b")
+  expect dialog.shows("┃▯  ┃▯▯ ┃        ┃▯▯▯┃▯▯▯┃        ┃▯▯▯↕▯▯ ┃        ┃▯▯▯↕▯▯ ┃")
+  expect dialog.shows("6 homes          4 homes          6 homes          8 homes")
+  expect dialog.shows("stairs           stairs           lift             lift")
+  expect dialog.shows("1 year           1 year           2 years          2 years")
 
   (key, opening, lift) = each(
     ("1", "6 homes open in 1 year.", "no lift."),
