@@ -12,11 +12,11 @@ pub type Direction = up | down | left | right
 pub type Mode =
   | browsing
   // One end of a move has been chosen, a household or a free home, and the cursor picks the other.
-  | pairing(anchor: Address)
+  | choosing_move(anchor: Address)
   // The chains are for the household under the cursor, and `row` is the one that's selected.
   | choosing_chain(offered: List<Offer>, row: Size)
   // One household has been chosen for a swap, and the cursor picks the other.
-  | swapping(first: Id)
+  | choosing_swap(first: Id)
   | choosing_design
   | reading_help
   | quitting
@@ -52,8 +52,8 @@ pub fn App.selected(self) -> Id? { @game.estate.occupant(@cursor) }
 // Returns the home where a move or a swap was begun, while its other end is being chosen.
 pub fn App.anchor(self) -> Address? {
   match @mode {
-    :pairing(anchor) => anchor
-    :swapping(first) => @game.estate.households[first].address
+    :choosing_move(anchor) => anchor
+    :choosing_swap(first) => @game.estate.households[first].address
     else => none
   }
 }
@@ -84,15 +84,15 @@ fn App.keep_cursor_indoors(edit self) {
 // Lists the places that are worth going to, best first: the free homes, or while a move or a swap
 // is being arranged, the other ends that would be accepted.
 pub fn App.candidates(self) -> List<Address> {
-  claim if @mode is :swapping(first) {
+  claim if @mode is :choosing_swap(first) {
     every place: Address {
       result.has(place) == rules.has_partner_at(@game.estate, @game.estate.households[first], place)
     }
   }
 
   street = @game.estate
-  if @mode is :swapping(first) { return street.swap_choices(first) }
-  :pairing(anchor) = @mode else return street.empty_homes()
+  if @mode is :choosing_swap(first) { return street.swap_choices(first) }
+  :choosing_move(anchor) = @mode else return street.empty_homes()
   if street.occupant(anchor) is some(id) {
     // A move within an old block gets it no nearer to being empty, so those homes come last.
     is_in_old_block = street.home_of(id).is_old
@@ -120,8 +120,8 @@ pub fn App.cycle(edit self, step: Int) {
 }
 
 // Returns who would move where, if the anchor and the cursor were confirmed.
-pub fn App.proposal(self) -> (Id, Address)? {
-  :pairing(anchor) = @mode else return none
+pub fn App.proposed_move(self) -> (Id, Address)? {
+  :choosing_move(anchor) = @mode else return none
   if @game.estate.occupant(anchor) is some(id) {
     if @game.estate.home(@cursor) is none or @selected() is not none { return none }
     return (id, @cursor)
@@ -132,7 +132,7 @@ pub fn App.proposal(self) -> (Id, Address)? {
 
 pub fn App.begin_move(edit self) {
   if @plot() is not :standing(_) { return @refuse("Nobody can live here now.") }
-  @mode = :pairing(@cursor)
+  @mode = :choosing_move(@cursor)
   if @candidates().first() is some(best) {
     @cursor = best
   } else {
@@ -144,7 +144,7 @@ pub fn App.begin_move(edit self) {
 pub fn App.confirm_move(edit self) {
   claim is_undoable(old self, self)
 
-  (mover, to) = @proposal() else return @refuse("A move needs a household and a free home.")
+  (mover, to) = @proposed_move() else return @refuse("A move needs a household and a free home.")
   @make_moves([Move { mover, to }])
 }
 
@@ -190,7 +190,7 @@ fn App.make_moves(edit self, moves: [Move]) {
 
 // Returns who would swap with whom, if the cursor were confirmed.
 pub fn App.proposed_swap(self) -> (Id, Id)? {
-  :swapping(first) = @mode else return none
+  :choosing_swap(first) = @mode else return none
   second = try @selected()
   if second == first { none } else { (first, second) }
 }
@@ -199,12 +199,12 @@ pub fn App.begin_swap(edit self) {
   first = @selected() else return @refuse("Choose a household, and press s to swap.")
   @cursor =
     @game.estate.swap_choices(first).first() else return @refuse(words.no_swap(@game.estate, first))
-  @mode = :swapping(first)
+  @mode = :choosing_swap(first)
 }
 
 pub fn App.confirm_swap(edit self) {
   claim is_undoable(old self, self)
-  claim if old @mode is :swapping(first)
+  claim if old @mode is :choosing_swap(first)
       and (old @game).estate.households.get(Int(first)) is some(mover) {
     swaps_or_does_nothing(old self, self, mover)
   }

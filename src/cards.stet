@@ -22,7 +22,7 @@ fn side_card(title: Str, children: fn()) { card(title, 9, children) }
 
 pub fn selection(state: App) {
   street = state.game.estate
-  if state.proposal() is some((id, to)) { return proposal(street, id, to) }
+  if state.proposed_move() is some((id, to)) { return proposed_move(street, id, to) }
   if state.proposed_swap() is some((first, second)) { return proposed_swap(street, first, second) }
   if state.selected() is some(id) { return household(street, id) }
   match state.plot() {
@@ -75,7 +75,7 @@ fn empty_home(state: App, home: Home) {
   })
 }
 
-fn proposal(street: Estate, id: Id, to: Address) {
+fn proposed_move(street: Estate, id: Id, to: Address) {
   resident = street.households[id]
   main_card(words.proposal(street, id, to), () => {
     ui.label(words.needs(resident.family))
@@ -133,7 +133,7 @@ pub fn candidates(state: App, anchor: Address) {
 fn candidate(street: Estate, id: Id, to: Address, shown: Address, is_selected: Bool) {
   home = street.home(to) else panic("only a home is accepted")
   rooms = picture.rooms_in_use(street.households[id].family, home)
-  company = street.company(id, to)
+  nearness = street.nearness_to_friends(id, to)
   neighbors = street.old_neighbors_near(id, to).size
   ui.styled_text(
     [
@@ -142,8 +142,8 @@ fn candidate(street: Estate, id: Id, to: Address, shown: Address, is_selected: B
         style: tui.Style { reverse: is_selected },
       },
       Run {
-        text: "  ♥ {company}".pad_end(6),
-        style: if company > 0 { palette.friend } else { palette.muted },
+        text: "  ♥ {nearness}".pad_end(6),
+        style: if nearness > 0 { palette.friend } else { palette.muted },
       },
       Run {
         text: "  ● {neighbors}",
@@ -163,9 +163,9 @@ pub fn offered_chains(state: App, offered: [Offer], selected: Size) {
     for move in moves { ui.label(words.offered_move(street, move.mover, move.to)) }
 
     // There's room for three names, and no more families than that change in a year.
-    unsuited = offers.unsuited_next_year(street, moves)
-    if not unsuited.is_empty() {
-      ui.label(words.offer_warning(street, unsuited), style: palette.trouble)
+    warned_of = offers.ill_housed_next_year(street, moves)
+    if not warned_of.is_empty() {
+      ui.label(words.offer_warning(street, warned_of), style: palette.trouble)
     }
   })
 

@@ -6,8 +6,8 @@ import ./estate { Household }
 import ./planner { Year, app_in }
 import ./screens
 
-fn pairing(state: App, anchor: Address, cursor: Address) -> App {
-  App { ..state, mode: :pairing(anchor), cursor }
+fn choosing_move(state: App, anchor: Address, cursor: Address) -> App {
+  App { ..state, mode: :choosing_move(anchor), cursor }
 }
 
 fn some_households(street: Estate, seed: u32) -> List<Id> {
@@ -89,7 +89,7 @@ test "a move's card tells of the home that's proposed, and Enter does just what 
     for to in street.empty_homes() {
       // The player can begin from either end.
       for (anchor, cursor) in [(mover.address, to), (to, mover.address)] {
-        var state = pairing(start, anchor, cursor)
+        var state = choosing_move(start, anchor, cursor)
         screen = screens.of(state)
         answer = answer_to(street, id, to)
         expect screen.title(:main)
@@ -168,7 +168,7 @@ fn expect_list(state: App, anchor: Address, moves: [(Id, Address)]) {
   is_of_homes = street.occupant(anchor) is not none
   for page in moves.chunks(lines) {
     shown = page.map(((id, to)) => if is_of_homes { to } else { street.households[id].address })
-    screen = screens.of(pairing(state, anchor, shown[0]))
+    screen = screens.of(choosing_move(state, anchor, shown[0]))
     expect screen.title(:side).ends_with("({moves.size})")
 
     for line, (id, to) in page {
@@ -180,7 +180,7 @@ fn expect_list(state: App, anchor: Address, moves: [(Id, Address)]) {
       text = screen.card(:side)[line].words().list().join(" ")
       rooms = picture.rooms_in_use(mover.family, street.home(to) else panic("it isn't a home"))
       expect text
-        == "{mover.family.name} {name_of(street, shown[line])} {rooms} ♥ {street.company(id, to)} ● {neighbors}"
+        == "{mover.family.name} {name_of(street, shown[line])} {rooms} ♥ {street.nearness_to_friends(id, to)} ● {neighbors}"
     }
   }
 }
@@ -210,7 +210,7 @@ test "a home's list has those nearest their friends first, and whoever left it l
   for to in street.empty_homes() {
     takers = street.takers(to)
     expect takers
-      .map(id => (-street.company(id, to), -street.old_neighbors_near(id, to).size))
+      .map(id => (-street.nearness_to_friends(id, to), -street.old_neighbors_near(id, to).size))
       .is_sorted()
     expect screens.of(App { ..state, cursor: to })
       .card_text(:main)

@@ -123,7 +123,7 @@ pub fn Estate.will_suit(self, id: Id, address: Address) -> Bool {
 }
 
 // Measures how near a household's friends would be if it lived at `address`.
-pub fn Estate.company(self, id: Id, address: Address) -> Int {
+pub fn Estate.nearness_to_friends(self, id: Id, address: Address) -> Int {
   claim result == rules.nearness_to_friends(@households, @households[id].friends, address)
 
   @households[id].friends.sum(
@@ -143,16 +143,18 @@ pub fn Estate.refusal(self, id: Id, address: Address) -> Refusal? {
 
   home = @home(address) else return :no_home
   if @occupant(address) is not none { return :occupied }
-  @objection(id, home, () => @company(id, address))
+  @objection(id, home, () => @nearness_to_friends(id, address))
 }
 
 // Says what a household has against a home, whether it would get there by a move or by a swap.
-// `company_there` measures how near its friends would then be.
-fn Estate.objection(self, id: Id, home: Home, company_there: fn() -> Int) -> Refusal? {
+// `nearness_there` measures how near its friends would then be.
+fn Estate.objection(self, id: Id, home: Home, nearness_there: fn() -> Int) -> Refusal? {
   if @households[id].family.shortfall(home) is some(shortfall) { return :unfit(shortfall) }
   if @is_settled(id) {
     if home.is_old { return :old_block }
-    if company_there() < @company(id, @households[id].address) { return :farther_from_friends }
+    if nearness_there() < @nearness_to_friends(id, @households[id].address) {
+      return :farther_from_friends
+    }
   }
 
   none
@@ -193,7 +195,7 @@ pub fn Estate.choices(self, id: Id) -> List<Address> {
     (home.is_old, home.bedrooms)
   })
 
-  by_fit.sorted_by(address => -@company(id, address))
+  by_fit.sorted_by(address => -@nearness_to_friends(id, address))
 }
 
 // Lists the households that would accept a home, beginning with those who'd have the most friends
@@ -210,7 +212,7 @@ pub fn Estate.takers(self, address: Address) -> List<Id> {
     .filter(id => @refusal(id, address) is none)
     .sorted_by(
       id => (
-        -@company(id, address),
+        -@nearness_to_friends(id, address),
         -@old_neighbors_near(id, address).size,
         @hardship(id) is none,
         -@households[id].family.bedrooms_needed(),
@@ -230,7 +232,7 @@ pub fn Estate.move(edit self, id: Id, to: Address) {
 }
 
 // The partner may be one of the household's friends, and it moves too.
-fn Estate.company_after_swap(self, id: Id, partner: Id) -> Int {
+fn Estate.nearness_after_swap(self, id: Id, partner: Id) -> Int {
   require Int(id) < @households.size, Int(partner) < @households.size
   claim result == rules.nearness_after_swap(self, @households[id], @households[partner])
 
@@ -241,7 +243,7 @@ fn Estate.company_after_swap(self, id: Id, partner: Id) -> Int {
 }
 
 fn Estate.objection_to_swap(self, id: Id, partner: Id) -> SwapRefusal? {
-  reason = try @objection(id, @home_of(partner), () => @company_after_swap(id, partner))
+  reason = try @objection(id, @home_of(partner), () => @nearness_after_swap(id, partner))
   SwapRefusal { refuser: id, reason }
 }
 

@@ -33,8 +33,8 @@ test "every friend counts toward how near a home is" {
   street.befriend(chen, id_of(street, "Ruiz"))
   street.move(id_of(street, "Diaz"), at(2, 0, :right))
   street.befriend(chen, id_of(street, "Khan"))
-  expect street.company(chen, at(2, 1, :left)) == 2 + 3 + 0
-  expect street.company(chen, at(0, 1, :right)) == 0 + 0 + 3
+  expect street.nearness_to_friends(chen, at(2, 1, :left)) == 2 + 3 + 0
+  expect street.nearness_to_friends(chen, at(0, 1, :right)) == 0 + 0 + 3
 }
 
 test "with no friend near, it prefers a new home, and then the smaller" {
@@ -65,7 +65,8 @@ test "a settled household won't leave its friends, but one in an old block will"
 test "a settled household refuses an old home, even one that's nearer its friends" {
   var street = small_estate()
   ruiz = id_of(street, "Ruiz")
-  expect street.company(ruiz, at(0, 1, :right)) > street.company(ruiz, at(2, 0, :left))
+  expect street.nearness_to_friends(ruiz, at(0, 1, :right))
+    > street.nearness_to_friends(ruiz, at(2, 0, :left))
   expect street.move(ruiz, at(0, 1, :right)) fails :old_block
 }
 

@@ -59,7 +59,7 @@ pub fn press_on(start: App, name: Str, keys: Str) -> Screen { screens.of(on(star
 
 // Presses Enter to confirm a move, and returns the notice.
 pub fn try_move(edit state: App, name: Str, home: Str) -> Text {
-  state.mode = :pairing(address_of(state, name))
+  state.mode = :choosing_move(address_of(state, name))
   state.cursor = place(state, home)
   screen = screens.press(edit state, "\r")
   state.cancel()

@@ -62,7 +62,7 @@ test "a mover's friends and old neighbors stand out, and refused homes fade" (
   street = state.game.estate
   id = street.ids()[Int(seed) % 34]
   mover = street.households[id]
-  screen = screens.of(App { ..state, mode: :pairing(mover.address), cursor: mover.address })
+  screen = screens.of(App { ..state, mode: :choosing_move(mover.address), cursor: mover.address })
 
   for other_id: Id, other in street.households {
     style = screen.name_style(other.address)

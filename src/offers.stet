@@ -28,7 +28,7 @@ pub fn Offer.of(take moves: List<Move>, after: Estate) -> Offer {
     ill_housed: suited.total - suited.count,
   }
 
-  company = moves.sum(move => after.company(move.mover, move.to))
+  nearness = moves.sum(move => after.nearness_to_friends(move.mover, move.to))
   var in_new_blocks = 0, bedrooms = 0
   for at, move in moves {
     invariant bedrooms == moves[..at].sum(made => rules.bedrooms(after.plots, made.to))
@@ -38,7 +38,7 @@ pub fn Offer.of(take moves: List<Move>, after: Estate) -> Offer {
     bedrooms += home.bedrooms
   }
 
-  Offer { outcome, rank: (moves.size, -company, -in_new_blocks, bedrooms), moves }
+  Offer { outcome, rank: (moves.size, -nearness, -in_new_blocks, bedrooms), moves }
 }
 
 // Says whether this leaves no reason to offer `other` too.
@@ -64,7 +64,7 @@ pub fn consider(edit best: List<Offer>, take offer: Offer) {
 }
 
 // Lists the movers whose new homes won't suit them next year, in the order of their moves.
-pub fn unsuited_next_year(street: Estate, moves: [Move]) -> List<Id> {
+pub fn ill_housed_next_year(street: Estate, moves: [Move]) -> List<Id> {
   claim result == moves
     .filter(move => not rules.will_meet_needs(street, move.mover, move.to))
     .map(move => move.mover)
@@ -75,7 +75,7 @@ pub fn unsuited_next_year(street: Estate, moves: [Move]) -> List<Id> {
 pub proof fn warnings_come_true(street: Estate, chosen: Id, chain: List<Move>, next_year: Estate) {
   require rules.is_chain(street, chosen, chain)
   require rules.is_a_year_on(rules.after_moves(street, chain), next_year)
-  claim if unsuited_next_year(street, chain) returns named {
+  claim if ill_housed_next_year(street, chain) returns named {
     named
       == chain.filter(move => rules.is_ill_housed(next_year, move.mover)).map(move => move.mover)
   }

@@ -32,7 +32,7 @@ fn score(after: Estate, moves: [Move]) -> Score {
   var nearness = 0, in_new_blocks = 0, bedrooms = 0
   for move in moves {
     home = after.home(move.to) else panic("only a home is accepted")
-    nearness += after.company(move.mover, after.households[move.mover].address)
+    nearness += after.nearness_to_friends(move.mover, after.households[move.mover].address)
     if not home.is_old { in_new_blocks += 1 }
     bedrooms += home.bedrooms
   }

@@ -18,7 +18,7 @@ fn under_cursor(state: App) -> Text {
 fn begun(start: App, name: Str) -> App {
   var state = on(start, name)
   _ = press(edit state, "s")
-  expect state.mode is :swapping(_)
+  expect state.mode is :choosing_swap(_)
   state
 }
 
@@ -106,7 +106,7 @@ fn expect_refusal(start: App, first: Str, second: Str, reason: Str) {
   screen = press(edit state, "\r")
   expect screen.notice() == reason and screen.card(:main)[2] == reason
   expect is_same(state.game, start.game) and state.past.size == start.past.size
-  expect state.mode is :swapping(_) and under_cursor(state) == second
+  expect state.mode is :choosing_swap(_) and under_cursor(state) == second
 }
 
 test "a refusal is on the card and in the notice, nobody moves, and the choosing goes on" {
@@ -120,7 +120,9 @@ test "Enter anywhere but on another household asks for two" {
   var state = begun(start, "Vega")
   state.cursor = each(place(start, "Cedar 5"), start.cursor, address_of(start, "Vega"))
   expect press(edit state, "\r").notice() == "A swap needs two households."
-  expect state.mode is :swapping(_) and is_same(state.game, start.game) and state.past.is_empty()
+  expect state.mode is :choosing_swap(_)
+    and is_same(state.game, start.game)
+    and state.past.is_empty()
 }
 
 test "a swap can rehouse a family that has outgrown its home" {
@@ -212,7 +214,7 @@ test "Enter does what the card and the model say, and Tab offers just those that
     other = street.households[second]
     swapped = exchanged(street, first, second)
     reason = complaint(street, swapped, first) else complaint(street, swapped, second)
-    var state = App { ..start, mode: :swapping(first), cursor: other.address }
+    var state = App { ..start, mode: :choosing_swap(first), cursor: other.address }
     here = words.address(street, street.households[first].address)
     there = words.address(street, other.address)
     expect screens.of(state).card(:main) == [

@@ -57,9 +57,9 @@ fn play(edit state: App, street_rows: Size) {
   if state.mode is not :choosing_chain(_, _) { cursor_keys(edit state) }
   match state.mode {
     :browsing => browsing_keys(edit state)
-    :pairing(_) => pairing_keys(edit state)
+    :choosing_move(_) => move_keys(edit state)
     :choosing_chain(_, _) => chain_keys(edit state)
-    :swapping(_) => swap_keys(edit state)
+    :choosing_swap(_) => swap_keys(edit state)
     :choosing_design => dialogs.choose_design(edit state)
     :reading_help => dialogs.help(edit state)
     :quitting => dialogs.confirm_quit(edit state)
@@ -75,7 +75,7 @@ fn draw_game(state: App, street_rows: Size) {
     }
 
     cards.selection(state)
-    if state.mode is :pairing(anchor) {
+    if state.mode is :choosing_move(anchor) {
       cards.candidates(state, anchor)
     } else {
       cards.news(state.game)
@@ -112,17 +112,17 @@ fn advice(state: App) -> Text {
     return "Each row gives the counts after that chain. ● is old neighbors next door."
   }
 
-  if state.mode is :swapping(first) {
+  if state.mode is :choosing_swap(first) {
     return "Pick who swaps with {words.name(state.game.estate, first)}, with Tab or arrows."
   }
 
-  if state.mode is not :pairing(_) { return words.advice(state.game) }
+  if state.mode is not :choosing_move(_) { return words.advice(state.game) }
   "Pick with Tab or arrows. ♥ is how near friends are, ● counts old neighbors."
 }
 
 fn header(state: App) {
   now = tally.of(state.game.estate)
-  unsuited = now.suited.total - now.suited.count
+  ill_housed = now.suited.total - now.suited.count
   ui.styled_text(
     runs: [
       Run { text: "Year {state.game.year} of {game.last_year}", style: palette.strong },
@@ -132,8 +132,8 @@ fn header(state: App) {
         style: palette.neighbor,
       },
       Run {
-        text: "    Ill-housed {unsuited}",
-        style: if unsuited > 0 { palette.trouble } else { palette.plain },
+        text: "    Ill-housed {ill_housed}",
+        style: if ill_housed > 0 { palette.trouble } else { palette.plain },
       },
     ],
     wraps: false,
@@ -191,7 +191,7 @@ fn browsing_keys(edit state: App) {
   if ui.is_pressed(:char('q'), help: "quit") { dialogs.ask_to_quit(edit state) }
 }
 
-fn pairing_keys(edit state: App) {
+fn move_keys(edit state: App) {
   if ui.is_pressed(:enter, help: "move in") { state.confirm_move() }
   cycle_keys(edit state, help: "next on the list")
   if ui.is_pressed(:escape, help: "cancel") { state.cancel() }

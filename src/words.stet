@@ -51,8 +51,8 @@ pub fn offered_move(street: Estate, id: Id, to: Address) -> Text {
   "{line} (soon {change.mark})"
 }
 
-pub fn offer_warning(street: Estate, unsuited: [Id]) -> Text {
-  "Won't suit next year: {unsuited.map(id => name(street, id)).join(", ")}"
+pub fn offer_warning(street: Estate, movers: [Id]) -> Text {
+  "Won't suit next year: {movers.map(id => name(street, id)).join(", ")}"
 }
 
 // Reports a move that has been made.
