@@ -11,11 +11,16 @@ pub data Move { mover: Id, to: Address }
 // The header's two counts after a chain.
 pub data Outcome { neighbors: Size, ill_housed: Size }
 
-// This decides between chains with the same outcome. The lower is preferred.
-pub type Rank = (Int, Int, Int, Int)
+// This decides between chains with the same outcome.
+pub data Tiebreak {
+  moves: Int,
+  nearness: Int,       // The sum of the movers' nearness to friends, once all have moved.
+  in_new_blocks: Int,  // The movers who end up in a new block.
+  bedrooms: Int,       // The bedrooms in the homes that are moved into.
+}
 
 // A chain that the player could make. Once it has been made, the game records it as a MadeChain.
-pub data Offer { moves: List<Move>, outcome: Outcome, rank: Rank }
+pub data Offer { moves: List<Move>, outcome: Outcome, tiebreak: Tiebreak }
 
 // Weighs a chain by the estate that its moves have left.
 pub fn Offer.of(take moves: List<Move>, after: Estate) -> Offer {
@@ -38,14 +43,18 @@ pub fn Offer.of(take moves: List<Move>, after: Estate) -> Offer {
     bedrooms += home.bedrooms
   }
 
-  Offer { outcome, rank: (moves.size, -nearness, -in_new_blocks, bedrooms), moves }
+  tiebreak = Tiebreak { moves: moves.size, nearness, in_new_blocks, bedrooms }
+  Offer { moves, outcome, tiebreak }
 }
+
+// The first count that differs decides, and the lower key is preferred.
+fn Tiebreak.key(self) -> (Int, Int, Int, Int) { (@moves, -@nearness, -@in_new_blocks, @bedrooms) }
 
 // Says whether this leaves no reason to offer `other` too.
 fn Offer.is_as_good_as(self, other: Offer) -> Bool {
   claim result == rules.is_as_good(rules.promise(self), rules.promise(other))
 
-  if @outcome == other.outcome { return @rank <= other.rank }
+  if @outcome == other.outcome { return @tiebreak.key() <= other.tiebreak.key() }
   @outcome.neighbors >= other.outcome.neighbors and @outcome.ill_housed <= other.outcome.ill_housed
 }
 

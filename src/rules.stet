@@ -452,10 +452,10 @@ pub spec fn promise(offer: Offer) -> Merit {
   Merit {
     neighbors: offer.outcome.neighbors,
     ill_housed: offer.outcome.ill_housed,
-    moves: offer.rank.0,
-    nearness: -offer.rank.1,
-    in_new_blocks: -offer.rank.2,
-    bedrooms: offer.rank.3,
+    moves: offer.tiebreak.moves,
+    nearness: offer.tiebreak.nearness,
+    in_new_blocks: offer.tiebreak.in_new_blocks,
+    bedrooms: offer.tiebreak.bedrooms,
   }
 }
 
