@@ -87,15 +87,6 @@ fn Estate.try_chains(
   }
 }
 
-// This is for claims. A move that would be refused changes nothing.
-pub spec fn Estate.with_move(self, move: Move) -> Estate {
-  claim if rules.is_accepted(self, move) { rules.is_one_move(self, result, move.mover, move.to) }
-
-  if not rules.is_accepted(self, move) { return self }
-  moved = Household { ..@households[move.mover], address: move.to }
-  Estate { plots: @plots, households: @households.with_item_at(Int(move.mover), moved) }
-}
-
 // These moves have freed `vacancy`, and there's room for the chosen household's own.
 spec fn is_open(street: Estate, chosen: Id, made: [Move], vacancy: Address) -> Bool {
   made.size < offers.max_moves

@@ -65,7 +65,7 @@ pub fn Estate.new(take plots: Plots, take households: List<Household>) -> Estate
 
 pub fn Estate.befriend(edit self, a: Id, b: Id) {
   require a != b
-  claim same_addresses(@households, old @households)
+  claim rules.same_addresses(@households, old @households)
   claim @households[a].friends.has(b)
 
   @households[a].friends.push_unique(b)
@@ -231,6 +231,19 @@ pub fn Estate.move(edit self, id: Id, to: Address) {
   @households[id].address = to
 }
 
+// The estate after one move, for `rules.after_moves`. A move that would be refused changes nothing.
+//
+// This is a rule, and is here only because no other module can build an Estate from its fields.
+// It's safe to judge the search by it, since it never runs and calls only the rules, and its claim
+// holds it to what they say a move is. So don't write it in terms of `move` or `refusal`.
+pub spec fn Estate.with_move(self, move: Move) -> Estate {
+  claim if rules.is_accepted(self, move) { rules.is_one_move(self, result, move.mover, move.to) }
+
+  if not rules.is_accepted(self, move) { return self }
+  moved = Household { ..@households[move.mover], address: move.to }
+  Estate { plots: @plots, households: @households.with_item_at(Int(move.mover), moved) }
+}
+
 // The partner may be one of the household's friends, and it moves too.
 fn Estate.nearness_after_swap(self, id: Id, partner: Id) -> Int {
   require Int(id) < @households.size, Int(partner) < @households.size
@@ -332,7 +345,7 @@ pub fn Estate.demolish(edit self, plot: PlotNumber) {
 
 pub fn Estate.forecast(edit self, id: Id, change: Change) {
   require @households[id].family.can_undergo(change)
-  claim same_addresses(@households, old @households)
+  claim rules.same_addresses(@households, old @households)
   claim @households[id].family == Family { ..(old self).households[id].family, outlook: change }
 
   @households[id].family.outlook = change
@@ -340,7 +353,7 @@ pub fn Estate.forecast(edit self, id: Id, change: Change) {
 
 // The builders and the wreckers do a year's work, and every family grows older.
 pub fn Estate.pass_year(edit self) {
-  claim same_addresses(@households, old @households)
+  claim rules.same_addresses(@households, old @households)
   claim every plot in 0..plot_count { rules.is_plot_a_year_on((old @plots)[plot], @plots[plot]) }
   claim every at, was in old @households {
     rules.is_family_a_year_on(was.family, @households[at].family)
@@ -348,10 +361,6 @@ pub fn Estate.pass_year(edit self) {
 
   for edit plot in @plots { plot.pass_year() }
   for edit household in @households { household.family.grow_older() }
-}
-
-spec fn same_addresses(now: [Household], before: [Household]) -> Bool {
-  now.size == before.size and every i in 0..now.size { now[i].address == before[i].address }
 }
 
 pub fn Estate.has_works(self) -> Bool { @plots.any(plot => plot is :rising(_, _) | :falling(_)) }
