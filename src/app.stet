@@ -36,11 +36,7 @@ pub data App {
   shows_opening: Bool = false,  // The closing map can flip back to the first year.
 }
 
-pub fn App.new(seed: u32) -> App {
-  first = Game.new(seed)
-  spare = first.estate.plots.find_where(plot => plot is :spare) else panic("one plot starts spare")
-  App { seed, game: first, cursor: Address { plot: spare, floor: 0, side: :left } }
-}
+pub fn App.new(seed: u32) -> App { App.from_snapshot(Snapshot.at_start(seed), []) }
 
 // Returns the home where a move or a swap was begun, while its other end is being chosen.
 pub fn App.anchor(self) -> Address? {

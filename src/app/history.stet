@@ -4,17 +4,37 @@ part of app
 // What an undo puts back.
 pub data Snapshot { seed: u32, game: Game, cursor: Address }
 
+// A game begins with the cursor on the spare ground.
+fn Snapshot.at_start(seed: u32) -> Snapshot {
+  claim result.seed == seed
+
+  first = Game.new(seed)
+  spare = first.estate.plots.find_where(plot => plot is :spare) else panic("one plot starts spare")
+  Snapshot { seed, game: first, cursor: Address { plot: spare, floor: 0, side: :left } }
+}
+
+// Starting a game and undoing both go through here. Whatever a snapshot doesn't hold begins afresh,
+// so nothing is carried over from the screen before, such as a flipped closing map.
+fn App.from_snapshot(take snapshot: Snapshot, take past: List<Frozen<Snapshot>>) -> App {
+  App { seed: snapshot.seed, game: snapshot.game, cursor: snapshot.cursor, past }
+}
+
+fn App.remember(edit self, take earlier: Game) {
+  @past.push(Frozen.of(Snapshot { seed: @seed, game: earlier, cursor: @cursor }))
+}
+
+// Every action changes the game through here, which makes it one step for undo.
 fn App.go_on_to(edit self, take next: Game) {
-  @past.push(Frozen.of(Snapshot { seed: @seed, game: replace(edit @game, next), cursor: @cursor }))
+  earlier = replace(edit @game, next)
+  @remember(earlier)
 }
 
 pub fn App.start_game(edit self, seed: u32) {
   require @game.is_over
   claim is_one_step(old self, self) and @seed == seed
 
-  fresh = App.new(seed)
-  @go_on_to(fresh.game)
-  self = App { ..fresh, past: @past }
+  @remember(@game)
+  self = App.from_snapshot(Snapshot.at_start(seed), replace(edit @past, []))
 }
 
 pub fn App.undo(edit self) {
@@ -25,10 +45,7 @@ pub fn App.undo(edit self) {
   }
 
   earlier = @past.pop() else return @refuse("There's nothing to undo.")
-  @seed = earlier.seed
-  @game = earlier.game
-  @shows_opening = false
-  @cursor = earlier.cursor
+  self = App.from_snapshot(earlier, replace(edit @past, []))
 }
 
 // Says whether the player has done something in this game, and it isn't over. A snapshot of a game
