@@ -9,6 +9,7 @@ import ./offers { Move, Offer }
 import ./rules
 import ./words
 
+// `view.play` leads to what each mode shows, and to what its keys do.
 pub type Mode =
   | browsing
   // One end of a move has been chosen, a household or a free home, and the cursor picks the other.
@@ -38,17 +39,14 @@ pub data App {
 
 pub fn App.new(seed: u32) -> App { App.from_snapshot(Snapshot.at_start(seed), []) }
 
-// Returns the home where a move or a swap was begun, while its other end is being chosen.
-pub fn App.anchor(self) -> Address? {
-  match @mode {
-    :choosing_move(anchor) => anchor
-    :choosing_swap(first) => @game.estate.households[first].address
-    else => none
-  }
-}
-
+// Leaves any mode, with the cursor back where a move or a swap was begun.
 pub fn App.cancel(edit self) {
-  if @anchor() is some(anchor) { @cursor = anchor }
+  match @mode {
+    :choosing_move(anchor) => @cursor = anchor
+    :choosing_swap(first) => @cursor = @game.estate.households[first].address
+    :browsing | :choosing_chain(_, _) | :choosing_design | :reading_help | :quitting => {}
+  }
+
   @mode = :browsing
 }
 

@@ -22,8 +22,6 @@ fn side_card(title: Str, children: fn()) { card(title, 9, children) }
 
 pub fn selection(state: App) {
   street = state.game.estate
-  if state.proposed_move() is some((id, to)) { return proposed_move(street, id, to) }
-  if state.proposed_swap() is some((first, second)) { return proposed_swap(street, first, second) }
   if state.selected() is some(id) { return household(street, id) }
   match state.plot() {
     :standing(_) => empty_home(state, street.home(state.cursor) else panic("the cursor is indoors"))
@@ -75,7 +73,7 @@ fn empty_home(state: App, home: Home) {
   })
 }
 
-fn proposed_move(street: Estate, id: Id, to: Address) {
+pub fn proposed_move(street: Estate, id: Id, to: Address) {
   resident = street.households[id]
   main_card(words.proposal(street, id, to), () => {
     ui.label(words.needs(resident.family))
@@ -92,7 +90,7 @@ fn proposed_move(street: Estate, id: Id, to: Address) {
   })
 }
 
-fn proposed_swap(street: Estate, first: Id, second: Id) {
+pub fn proposed_swap(street: Estate, first: Id, second: Id) {
   main_card("The swap", () => {
     ui.label(words.proposal(street, first, street.households[second].address))
     ui.label(words.proposal(street, second, street.households[first].address))
@@ -104,10 +102,9 @@ fn proposed_swap(street: Estate, first: Id, second: Id) {
   })
 }
 
-// Shows the page of candidates that has the cursor on it.
-pub fn candidates(state: App, anchor: Address) {
+// Shows the page of a move's matches that has the cursor on it.
+pub fn matches(state: App, anchor: Address, places: [Address]) {
   street = state.game.estate
-  places = state.candidates()
   mover = street.occupant(anchor)
   title = if mover is some(id) {
     "Homes for {words.name(street, id)}"
@@ -119,7 +116,7 @@ pub fn candidates(state: App, anchor: Address) {
   side_card("{title} ({places.size})", () => {
     for place in places[first..].first_items(lines) {
       id = mover else street.occupant(place) else panic("a taker lives there")
-      candidate(
+      match_row(
         street,
         id,
         if mover is none { anchor } else { place },
@@ -130,7 +127,7 @@ pub fn candidates(state: App, anchor: Address) {
   })
 }
 
-fn candidate(street: Estate, id: Id, to: Address, shown: Address, is_selected: Bool) {
+fn match_row(street: Estate, id: Id, to: Address, shown: Address, is_selected: Bool) {
   home = street.home(to) else panic("only a home is accepted")
   rooms = picture.rooms_in_use(street.households[id].family, home)
   nearness = street.nearness_to_friends(id, to)

@@ -64,7 +64,7 @@ test "a settled household isn't among its old home's takers, and the chain goes 
   var state = kerr_settled()
   expect look_at(state, "Gorse 1").shows("29 households would take it.")
   expect enter_on(state, "Gorse 1").shows("Takers for Gorse 1 (29)")
-  takers = App { ..state, mode: :choosing_move(place(state, "Gorse 1")) }.candidates()
+  takers = state.matches(place(state, "Gorse 1"))
   expect not takers.has(address_of(state, "Kerr"))
 
   move(edit state, "Zulu", "Gorse 1")

@@ -1,21 +1,19 @@
-// What the screen shows, and what each key does.
+// What the screen shows, and what each key does, a mode at a time.
 import extra/term_ui as ui
-import extra/tui { Key, Run }
+import extra/tui { Key }
 import ./app { App, Direction }
 import ./blocks { Address }
 import ./cards
 import ./closing
 import ./dialogs
 import ./estate { Estate, Id }
-import ./game
-import ./palette
+import ./layout
+import ./offers { Offer }
 import ./picture { Emphasis }
-import ./tally
 import ./words
 
 const min_columns = 80
 const min_rows = 24
-const beat_time = 400ms
 
 // On a tall screen the street gets this much more sky, and the rest is left blank.
 const extra_sky = 4
@@ -46,118 +44,132 @@ fn ask_for_room(edit state: App) {
 }
 
 fn play(edit state: App, street_rows: Size) {
-  // The help can nearly fill the screen, which would leave only scraps of the game around it.
-  if state.mode is not :reading_help { draw_game(state, street_rows) }
-
   ui.intercept_keys(_ => {
     state.notice = none
     false
   })
 
-  if state.mode is not :choosing_chain(_, _) { cursor_keys(edit state) }
   match state.mode {
-    :browsing => browsing_keys(edit state)
-    :choosing_move(_) => move_keys(edit state)
-    :choosing_chain(_, _) => chain_keys(edit state)
-    :choosing_swap(_) => swap_keys(edit state)
-    :choosing_design => dialogs.choose_design(edit state)
+    :browsing => browse(edit state, street_rows)
+    :choosing_move(anchor) => choose_move(edit state, street_rows, anchor)
+    :choosing_chain(offered, row) => choose_chain(edit state, street_rows, offered, row)
+    :choosing_swap(first) => choose_swap(edit state, street_rows, first)
+    :choosing_design => {
+      draw_browsing(state, street_rows)
+      dialogs.choose_design(edit state)
+    }
+    // The help can nearly fill the screen, which would leave only scraps of the game around it.
     :reading_help => dialogs.help(edit state)
-    :quitting => dialogs.confirm_quit(edit state)
+    :quitting => {
+      draw_browsing(state, street_rows)
+      dialogs.confirm_quit(edit state)
+    }
   }
 }
 
-fn draw_game(state: App, street_rows: Size) {
-  header(state)
-  street_view(state, street_rows)
-  ui.row(height: :fixed(cards.lines + 2), () => {
-    if state.mode is :choosing_chain(offered, row) {
-      return cards.offered_chains(state, offered, row)
-    }
+fn browse(edit state: App, street_rows: Size) {
+  draw_browsing(state, street_rows)
+  cursor_keys(edit state)
+  if ui.is_pressed(:enter, help: "move") { state.begin_move() }
+  if ui.is_pressed(:char('c'), help: "chain") { state.begin_chain() }
+  if ui.is_pressed(:char('s')) { state.begin_swap() }
+  if tab_step(help: "free") is some(step) { state.cycle_free_homes(step) }
+  if ui.is_pressed(:char('b'), help: "build") { state.begin_building() }
+  if ui.is_pressed(:char('d'), help: "wreck") { state.demolish() }
+  if ui.is_pressed(:char('n'), help: "year") { state.end_year() }
+  if ui.is_pressed(:char('f')) { state.finish() }
+  if ui.is_pressed(:char('u'), help: "undo") { state.undo() }
+  if ui.is_pressed(:char('?'), help: "help") { state.mode = :reading_help }
+  if ui.is_pressed(:char('q'), help: "quit") { dialogs.ask_to_quit(edit state) }
+}
 
-    cards.selection(state)
-    if state.mode is :choosing_move(anchor) {
-      cards.candidates(state, anchor)
-    } else {
+fn draw_browsing(state: App, street_rows: Size) {
+  layout.draw(
+    state,
+    street_rows,
+    emphasis: address => tie(state.game.estate, state.selected(), address),
+    advice: words.advice(state.game),
+    draw_cards: () => {
+      cards.selection(state)
       cards.news(state.game)
-    }
-  })
-
-  notice(state)
-  ui.key_help()
-}
-
-fn street_view(state: App, rows: Size) {
-  // The timer's only job is to make the view run again while a machine is at work.
-  if state.game.estate.has_works() { _ = ui.every("machines", beat_time) }
-  beat = ui.elapsed().ms() / beat_time.ms()
-  candidates = state.candidates()
-  ui.canvas(height: :fixed(rows), (edit frame) => {
-    picture.draw(
-      edit frame,
-      state.game.estate,
-      state.cursor.plot,
-      beat,
-      address => emphasis(state, candidates, address),
-    )
-  })
-}
-
-fn notice(state: App) {
-  shown = state.notice else return ui.label(advice(state))
-  ui.label(shown.text, style: if shown.is_refusal { palette.trouble } else { palette.good })
-}
-
-fn advice(state: App) -> Text {
-  if state.mode is :choosing_chain(_, _) {
-    return "Each row gives the counts after that chain. ● is old neighbors next door."
-  }
-
-  if state.mode is :choosing_swap(first) {
-    return "Pick who swaps with {words.name(state.game.estate, first)}, with Tab or arrows."
-  }
-
-  if state.mode is not :choosing_move(_) { return words.advice(state.game) }
-  "Pick with Tab or arrows. ♥ is how near friends are, ● counts old neighbors."
-}
-
-fn header(state: App) {
-  now = tally.of(state.game.estate)
-  ill_housed = now.suited.total - now.suited.count
-  ui.styled_text(
-    runs: [
-      Run { text: "Year {state.game.year} of {game.last_year}", style: palette.strong },
-      Run { text: "    Old blocks {now.old_blocks_left}" },
-      Run {
-        text: "    Old neighbors next door {now.neighbors.count}/{now.neighbors.total}",
-        style: palette.neighbor,
-      },
-      Run {
-        text: "    Ill-housed {ill_housed}",
-        style: if ill_housed > 0 { palette.trouble } else { palette.plain },
-      },
-    ],
-    wraps: false,
-    align: :center,
+    },
   )
 }
 
-// Picks out the cursor, and the friends and old neighbors of the household that it's about. While a
-// move or a swap is being arranged, whatever would be refused fades, and so does whatever is
-// outside a chain.
-fn emphasis(state: App, candidates: [Address], address: Address) -> Emphasis {
-  if address == state.cursor { return :cursor }
-  if state.mode is :choosing_chain(offered, row) {
-    return if offered[row].moves.any(move => move.to == address) { :chosen } else { :faded }
-  }
+fn choose_move(edit state: App, street_rows: Size, anchor: Address) {
+  matches = state.matches(anchor)
+  layout.draw(
+    state,
+    street_rows,
+    emphasis: address => emphasis_from(state, anchor, matches, address),
+    advice: "Pick with Tab or arrows. ♥ is how near friends are, ● counts old neighbors.",
+    draw_cards: () => {
+      match state.proposed_move() {
+        some((id, to)) => cards.proposed_move(state.game.estate, id, to)
+        none => cards.selection(state)
+      }
 
-  street = state.game.estate
-  anchor = state.anchor() else return tie(street, state.selected(), address)
-  if address == anchor { return :chosen }
+      cards.matches(state, anchor, matches)
+    },
+  )
 
-  found = tie(street, street.occupant(anchor) else state.selected(), address)
-  if found is :plain and not candidates.has(address) { :faded } else { found }
+  cursor_keys(edit state)
+  if ui.is_pressed(:enter, help: "move in") { state.confirm_move() }
+  if tab_step(help: "next on the list") is some(step) { state.cycle(matches, step) }
+  leaving_keys(edit state)
 }
 
+// The cursor stays on the household, and whatever is outside the selected chain fades.
+fn choose_chain(edit state: App, street_rows: Size, offered: [Offer], row: Size) {
+  moves = offered[row].moves
+  layout.draw(
+    state,
+    street_rows,
+    emphasis: address => if moves.any(move => move.to == address) { :chosen } else { :faded },
+    advice: "Each row gives the counts after that chain. ● is old neighbors next door.",
+    draw_cards: () => cards.offered_chains(state, offered, row),
+  )
+
+  if ui.is_pressed(:enter, help: "make the moves") { state.confirm_chain() }
+  if tab_step(help: "next chain") is some(step) { state.cycle_chains(step) }
+  leaving_keys(edit state)
+}
+
+fn choose_swap(edit state: App, street_rows: Size, first: Id) {
+  anchor = state.game.estate.households[first].address
+  partners = state.partners()
+  layout.draw(
+    state,
+    street_rows,
+    emphasis: address => emphasis_from(state, anchor, partners, address),
+    advice: "Pick who swaps with {words.name(state.game.estate, first)}, with Tab or arrows.",
+    draw_cards: () => {
+      match state.proposed_swap() {
+        some((_, second)) => cards.proposed_swap(state.game.estate, first, second)
+        none => cards.selection(state)
+      }
+
+      cards.news(state.game)
+    },
+  )
+
+  cursor_keys(edit state)
+  if ui.is_pressed(:enter, help: "swap") { state.confirm_swap() }
+  if tab_step(help: "next household") is some(step) { state.cycle(partners, step) }
+  leaving_keys(edit state)
+}
+
+// This is for a move or a swap that was begun at `anchor`. The friends and old neighbors of the
+// household that it's about stand out, and any other end that would be refused fades.
+fn emphasis_from(state: App, anchor: Address, accepted: [Address], address: Address) -> Emphasis {
+  if address == anchor { return :chosen }
+
+  street = state.game.estate
+  found = tie(street, street.occupant(anchor) else state.selected(), address)
+  if found is :plain and not accepted.has(address) { :faded } else { found }
+}
+
+// Picks out a household's friends and old neighbors.
 fn tie(street: Estate, household: Id?, address: Address) -> Emphasis {
   subject = household else return :plain
   other = street.occupant(address) else return :plain
@@ -177,42 +189,15 @@ fn cursor_keys(edit state: App) {
   }
 }
 
-fn browsing_keys(edit state: App) {
-  if ui.is_pressed(:enter, help: "move") { state.begin_move() }
-  if ui.is_pressed(:char('c'), help: "chain") { state.begin_chain() }
-  if ui.is_pressed(:char('s')) { state.begin_swap() }
-  cycle_keys(edit state, help: "free")
-  if ui.is_pressed(:char('b'), help: "build") { state.begin_building() }
-  if ui.is_pressed(:char('d'), help: "wreck") { state.demolish() }
-  if ui.is_pressed(:char('n'), help: "year") { state.end_year() }
-  if ui.is_pressed(:char('f')) { state.finish() }
-  if ui.is_pressed(:char('u'), help: "undo") { state.undo() }
-  if ui.is_pressed(:char('?'), help: "help") { state.mode = :reading_help }
-  if ui.is_pressed(:char('q'), help: "quit") { dialogs.ask_to_quit(edit state) }
+// Returns 1 for Tab, and -1 for Shift-Tab.
+fn tab_step(help: Str) -> Int? {
+  is_forward = ui.is_pressed(:tab, help: help)
+  is_back = ui.is_pressed(:tab, mods: :shift)
+  if is_forward { 1 } else if is_back { -1 } else { none }
 }
 
-fn move_keys(edit state: App) {
-  if ui.is_pressed(:enter, help: "move in") { state.confirm_move() }
-  cycle_keys(edit state, help: "next on the list")
+// These are the ways out of choosing a move, a chain or a swap.
+fn leaving_keys(edit state: App) {
   if ui.is_pressed(:escape, help: "cancel") { state.cancel() }
   if ui.is_pressed(:char('q')) { dialogs.ask_to_quit(edit state) }
-}
-
-fn chain_keys(edit state: App) {
-  if ui.is_pressed(:enter, help: "make the moves") { state.confirm_chain() }
-  cycle_keys(edit state, help: "next chain")
-  if ui.is_pressed(:escape, help: "cancel") { state.cancel() }
-  if ui.is_pressed(:char('q')) { dialogs.ask_to_quit(edit state) }
-}
-
-fn swap_keys(edit state: App) {
-  if ui.is_pressed(:enter, help: "swap") { state.confirm_swap() }
-  cycle_keys(edit state, help: "next household")
-  if ui.is_pressed(:escape, help: "cancel") { state.cancel() }
-  if ui.is_pressed(:char('q')) { dialogs.ask_to_quit(edit state) }
-}
-
-fn cycle_keys(edit state: App, help: Str) {
-  if ui.is_pressed(:tab, help: help) { state.cycle(1) }
-  if ui.is_pressed(:tab, mods: :shift) { state.cycle(-1) }
 }

@@ -28,7 +28,7 @@ test "the machines move by themselves, and nothing else does" {
   (keys, is_moving) = each(("", false), ("b1", true), (gorse_emptied + "d", true))
   var state = App.new(8), session = screens.session_with(keys)
   before = screens.render(edit session, edit state)
-  session.advance(beat_time)
+  session.advance(layout.beat_time)
   later = screens.render(edit session, edit state)
   expect (later.lines() != before.lines()) == is_moving
 }

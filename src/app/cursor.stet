@@ -30,40 +30,19 @@ fn App.keep_cursor_indoors(edit self) {
   if @plot() is :standing(block) { @cursor.floor = min(@cursor.floor, block.floors.size - 1) }
 }
 
-// Lists the places that are worth going to, best first: the free homes, or while a move or a swap
-// is being arranged, the other ends that would be accepted.
-pub fn App.candidates(self) -> List<Address> {
-  claim if @mode is :choosing_swap(first) {
-    every place: Address {
-      result.has(place) == rules.has_partner_at(@game.estate, @game.estate.households[first], place)
-    }
-  }
+// `step` is 1 for the next of these places, and -1 for the one before. From anywhere else, the
+// cursor goes to the first.
+pub fn App.cycle(edit self, places: [Address], step: Int) {
+  require not places.is_empty()
 
-  street = @game.estate
-  if @mode is :choosing_swap(first) { return street.swap_choices(first) }
-  :choosing_move(anchor) = @mode else return street.empty_homes()
-  if street.occupant(anchor) is some(id) {
-    // A move within an old block gets it no nearer to being empty, so those homes come last.
-    is_in_old_block = street.home_of(id).is_old
-    return street.choices(id).sorted_by(place => is_in_old_block and place.plot == anchor.plot)
-  }
-
-  // Whoever has just left a home could go back to it, but that's seldom what the player wants.
-  leaver = @game.made_chain_to(anchor)?.movers.last()
-  street.takers(anchor).sorted_by(id => id == leaver).map(id => street.households[id].address)
-}
-
-// `step` is 1 for the next chain or candidate, and -1 for the one before.
-pub fn App.cycle(edit self, step: Int) {
-  if edit @mode is :choosing_chain(offered, row) {
-    row = (row + step).floor_mod(offered.size)
-    return
-  }
-
-  places = @candidates()
-  if places.is_empty() { return @refuse("No home is free.") }
   @cursor = match places.find(@cursor) {
     some(at) => places[(at + step).floor_mod(places.size)]
     none => places[0]
   }
+}
+
+pub fn App.cycle_free_homes(edit self, step: Int) {
+  free = @game.estate.empty_homes()
+  if free.is_empty() { return @refuse("No home is free.") }
+  @cycle(free, step)
 }

@@ -1,15 +1,25 @@
 // Choosing one move by hand, or a chain of them, and making them.
 part of app
 
+// Lists the other ends that would be accepted for a move that begins at `anchor`, best first.
+pub fn App.matches(self, anchor: Address) -> List<Address> {
+  street = @game.estate
+  if street.occupant(anchor) is some(id) {
+    // A move within an old block gets it no nearer to being empty, so those homes come last.
+    is_in_old_block = street.home_of(id).is_old
+    return street.choices(id).sorted_by(place => is_in_old_block and place.plot == anchor.plot)
+  }
+
+  // Whoever has just left a home could go back to it, but that's seldom what the player wants.
+  leaver = @game.made_chain_to(anchor)?.movers.last()
+  street.takers(anchor).sorted_by(id => id == leaver).map(id => street.households[id].address)
+}
+
 pub fn App.begin_move(edit self) {
   if @plot() is not :standing(_) { return @refuse("Nobody can live here now.") }
+  best = @matches(@cursor).first() else return @refuse(words.no_match(@game.estate, @cursor))
   @mode = :choosing_move(@cursor)
-  if @candidates().first() is some(best) {
-    @cursor = best
-  } else {
-    @mode = :browsing
-    @refuse(words.no_match(@game.estate, @cursor))
-  }
+  @cursor = best
 }
 
 // Returns who would move where, if the anchor and the cursor were confirmed.
@@ -35,6 +45,11 @@ pub fn App.begin_chain(edit self) {
   offered = @game.estate.offers_for(id)
   if offered.is_empty() { return @refuse(words.no_chain(@game.estate, id)) }
   @mode = :choosing_chain(offered, 0)
+}
+
+// `step` is 1 for the next row, and -1 for the one before.
+pub fn App.cycle_chains(edit self, step: Int) {
+  if edit @mode is :choosing_chain(offered, row) { row = (row + step).floor_mod(offered.size) }
 }
 
 pub fn App.confirm_chain(edit self) {

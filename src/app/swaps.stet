@@ -8,6 +8,18 @@ pub fn App.begin_swap(edit self) {
   @mode = :choosing_swap(first)
 }
 
+// Lists the homes of those who'd agree to the swap that's being chosen.
+pub fn App.partners(self) -> List<Address> {
+  claim if @mode is :choosing_swap(first) {
+    every place: Address {
+      result.has(place) == rules.has_partner_at(@game.estate, @game.estate.households[first], place)
+    }
+  }
+
+  :choosing_swap(first) = @mode else return []
+  @game.estate.swap_choices(first)
+}
+
 // Returns who would swap with whom, if the cursor were confirmed.
 pub fn App.proposed_swap(self) -> (Id, Id)? {
   :choosing_swap(first) = @mode else return none
